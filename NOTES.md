@@ -1,0 +1,16 @@
+# Notes
+
+## Open questions
+SPEC.md is a brief, so these were decided here. The owner may want them otherwise.
+- **What if a leak is stronger than the pump?** Then the difference couldn't be kept within its limits. So a ramp stalls where the leak matches the pump, and a leak that the pump couldn't hold at the present pressures can't be switched on.
+- **Do the instrument's limits hold outside a ramp?** The brief only asks for ramps. Here they hold in a leak check too, which is abandoned before it would break one.
+- **Whose are the display units?** Each connection has its own, so that one script can't change what another's numbers mean. All else is shared, and nobody signs in.
+
+## Rules that must always hold
+1. The pressure difference between the hoses stays within the instrument's limits, and so does the static pressure.
+2. A ramp never moves a pressure faster than the instrument allows, or than the pump can manage against the leaks.
+3. Venting is refused until both hoses are near ground pressure.
+4. Changing the display units never alters a stored target by even one count.
+5. A reading is only called stable once both hoses have rested on their targets.
+6. I can always bring the hoses back to ground pressure, whatever leaks and whatever else is going on.
+7. A leak check reports what the hoses did with the pump off for the whole time that I asked for, or else says that it was cut short.
