@@ -1,0 +1,51 @@
+// The bench: the pump, the attached instrument and the air around them, as the operator's file
+// describes them.
+import json { Json }
+import ./pressure { Difference, Hoses, Pascals, Pressure }
+
+// Pascals per second.
+pub type Rate = Pascals where 1 <= it <= 1_000_000
+
+// The range of pressures that the pump can make, and how fast it can move each hose.
+pub data Pump { min: Pressure, max: Pressure, static_rate: Rate, pitot_rate: Rate }
+
+pub Pump is Json {
+  min as "min_pa"
+  max as "max_pa"
+  static_rate as "static_pa_per_s"
+  pitot_rate as "pitot_pa_per_s"
+}
+
+// What the instrument can take without harm.
+pub data Instrument {
+  min_static: Pressure,
+  max_static: Pressure,
+  min_difference: Difference,
+  max_difference: Difference,
+  static_rate: Rate,
+  difference_rate: Rate,
+}
+
+pub Instrument is Json {
+  min_static as "min_static_pa"
+  max_static as "max_static_pa"
+  min_difference as "min_difference_pa"
+  max_difference as "max_difference_pa"
+  static_rate as "static_pa_per_s"
+  difference_rate as "difference_pa_per_s"
+}
+
+// A hose is near ground pressure when it's within `vent_window` of it.
+pub data Bench { ground: Pressure, vent_window: Pressure, pump: Pump, instrument: Instrument }
+  where pump.min <= ground <= pump.max, "the pump's range must include ground pressure",
+    instrument.min_static <= ground <= instrument.max_static,
+    "the instrument's static range must include ground pressure",
+    instrument.min_difference <= 0 <= instrument.max_difference,
+    "the instrument's range of differences must include 0"
+
+pub Bench is Json {
+  ground as "ground_pa"
+  vent_window as "vent_window_pa"
+}
+
+pub fn Bench.at_ground(self) -> Hoses { Hoses { static: @ground, pitot: @ground } }

@@ -1,0 +1,37 @@
+// An air data test set, which scripts drive over TCP. README.md describes the protocol.
+import cli
+import net
+import settings
+import shared_state
+import tasks
+import server/listener
+import ./bench { Bench }
+import ./live { Live }
+import ./talk
+import ./test_set { TestSet }
+
+// Plays an air data test set for clients that connect over TCP.
+data Options {
+  listen: net.Address,  // where clients connect
+  bench: cli.File,      // a JSON file that describes the pump and the instrument
+}
+
+Options is cli.Cli { bench as "--bench" }
+
+// The exit code is 2 for a bad option or file, and 1 for any other failure.
+fn main() {
+  options = cli.read<Options>("air-data-test-set")
+  address = options.listen
+  set = TestSet.new(settings.json_file<Bench>(options.bench.path()))
+  with Live = shared_state.new(set) {
+    has_listened = listener.serve(
+      address.host,
+      address.port,
+      talk.options,
+      port => Console.line("listening on {address.line_with_port(port)}"),
+      connection => talk.handle_connection(edit connection),
+      talk.send_goodbye,
+    )
+    if not has_listened { tasks.quit(1) }
+  }
+}
