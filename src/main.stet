@@ -1,10 +1,13 @@
 // An air data test set, which scripts drive over TCP. README.md describes the protocol.
 import cli
+import io
 import net
 import settings
 import shared_state
 import tasks
+import server/config
 import server/listener
+import ./air_table { AirTable }
 import ./bench { Bench }
 import ./live { Live }
 import ./talk
@@ -14,24 +17,32 @@ import ./test_set { TestSet }
 data Options {
   listen: net.Address,  // where clients connect
   bench: cli.File,      // a JSON file that describes the pump and the instrument
+  air_table: cli.File,  // a CSV file of the pressures for altitudes and airspeeds
 }
 
-Options is cli.Cli { bench as "--bench" }
+Options is cli.Cli { bench as "--bench", air_table as "--table" }
 
 // The exit code is 2 for a bad option or file, and 1 for any other failure.
 fn main() {
   options = cli.read<Options>("air-data-test-set")
   address = options.listen
   set = TestSet.new(settings.json_file<Bench>(options.bench.path()))
+  air = load_table(options.air_table)
   with Live = shared_state.new(set) {
     has_listened = listener.serve(
       address.host,
       address.port,
       talk.options,
       port => Console.line("listening on {address.line_with_port(port)}"),
-      connection => talk.handle_connection(edit connection),
+      connection => talk.handle_connection(edit connection, air),
       talk.send_goodbye,
     )
     if not has_listened { tasks.quit(1) }
+  }
+}
+
+fn load_table(file: cli.File) -> AirTable {
+  air_table.parse(io.read_text(file.path())) catch e {
+    fail config.exit_error(2, "can't use the table {file}: {e}")
   }
 }

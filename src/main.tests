@@ -3,13 +3,17 @@
 import server/scenarios { checkpoint, send_sigterm, start, write_bytes, write_bytes_until }
 
 const example_bench: Str = embed "../examples/bench.json"
-const arguments: List<Text> = ["--listen", "127.0.0.1:8090", "--bench", "bench.json"]
+const example_table: Str = embed "../examples/standard-atmosphere.csv"
+
+const arguments: List<Text> = [
+  "--listen", "127.0.0.1:8090", "--bench", "bench.json", "--table", "table.csv",
+]
 
 fn with_server(scenario: fn()) {
   scenarios.run(
     main,
     settings: arguments.map(word => word[..]),
-    files: [("bench.json", example_bench)],
+    files: [("bench.json", example_bench), ("table.csv", example_table)],
     scenario,
   )
 }
@@ -21,9 +25,10 @@ fn ask(connection: Str, line: Str) -> Text {
 }
 
 // Returns what the server logs as it refuses to start.
-fn startup_error(bench_file: Str) -> Text {
+fn startup_error(bench_file: Str = example_bench, table_file: Str = example_table) -> Text {
   var logged = ""
-  scenarios.run(main, autostart: false, files: [("bench.json", bench_file)], () => {
+  files: List<(Str, [u8])> = [("bench.json", bench_file), ("table.csv", table_file)]
+  scenarios.run(main, autostart: false, files: files, () => {
     since = checkpoint()
     start(arguments)
     expect since.exit_codes() == [2]
@@ -35,7 +40,8 @@ fn startup_error(bench_file: Str) -> Text {
 
 test "the hoses start at ground pressure" with scenarios {
   with_server(() => {
-    expect ask("a", "read") == "ok static=101325.000Pa pitot=101325.000Pa difference=0.000Pa"
+    expect ask("a", "read")
+      == "ok altitude=0.0ft airspeed=0.0kt static=101325.000Pa pitot=101325.000Pa difference=0.000Pa"
   })
 }
 
@@ -60,6 +66,12 @@ test "a bench that can't rest at ground pressure is refused" with scenarios {
     ("-200", "200", "the instrument's range of differences must include 0"),
   )
   expect startup_error(example_bench.replace(right, wrong)).contains(message)
+}
+
+test "a bad table is refused, with the place to look" with scenarios {
+  expect startup_error(table_file: example_table + "altitude,1500,99000\n")
+    .contains("doesn't from 1000.000 to 1500.000")
+  expect startup_error(table_file: "quantity,value,pascals\nmach,1,2\n").contains("line 2")
 }
 
 test "a shutdown doesn't wait for an idle client" with scenarios {

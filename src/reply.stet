@@ -1,6 +1,18 @@
 // The text of the replies. Each is one line, which begins with `ok` or with `error` and a code.
+import ./air_table { AirTable, Amount }
 import ./pressure { Hoses }
 
-pub fn reading(hoses: Hoses) -> Text {
-  "ok static={hoses.static}Pa pitot={hoses.pitot}Pa difference={hoses.difference()}Pa"
+pub fn reading(hoses: Hoses, air: AirTable) -> Text {
+  [
+    "ok",
+    "altitude={amount(air.altitude.amount_at(hoses.static), "ft")}",
+    "airspeed={amount(air.airspeed.amount_at(hoses.difference()), "kt")}",
+    "static={hoses.static}Pa",
+    "pitot={hoses.pitot}Pa",
+    "difference={hoses.difference()}Pa",
+  ].join(" ")
+}
+
+fn amount(value: Amount?, unit: Str) -> Text {
+  if value is some(known) { "{F64(known).to_fixed(1)}{unit}" } else { "off-table" }
 }

@@ -2,6 +2,7 @@
 import net
 import tasks
 import server/listener
+import ./air_table { AirTable }
 import ./command { Command }
 import ./live
 import ./reply
@@ -16,7 +17,7 @@ pub const options: listener.Options = listener.Options {
   limits: tasks.Limits { cpu: :per_slice(10s), memory: (1 << 20) + 16 * max_line_size },
 }
 
-pub fn handle_connection(edit connection: listener.Connection) {
+pub fn handle_connection(edit connection: listener.Connection, air: AirTable) {
   loop {
     connection.mark_idle()  // A shutdown doesn't wait for a connection that is between requests.
     line = connection.read_line(max_line_size).utf8_lossy()
@@ -27,13 +28,13 @@ pub fn handle_connection(edit connection: listener.Connection) {
       return connection.send("error unknown-command\n")
     }
 
-    connection.send("{run(request)}\n")
+    connection.send("{run(request, air)}\n")
   }
 }
 
-fn run(request: Command) -> Text {
+fn run(request: Command, air: AirTable) -> Text {
   match request {
-    :read_hoses => reply.reading(live.snapshot().hoses)
+    :read_hoses => reply.reading(live.snapshot().hoses, air)
   }
 }
 

@@ -1,0 +1,78 @@
+// The operator's table, which says what pressure stands for each altitude and each airspeed.
+import csv
+import ./curve { Curve, Point }
+import ./pressure { Difference, Pascals }
+
+// An altitude in feet, or an airspeed in knots.
+pub type Amount = Decimal(3)
+
+type TableAmount = Amount where -1_000_000 <= it <= 1_000_000
+
+// An altitude is a static pressure, and an airspeed is a difference between the hoses.
+table Quantity | trend: Str {
+  altitude     | "fall"
+  airspeed     | "rise"
+}
+
+Quantity is csv.Csv
+
+data Row { quantity: Quantity, value: TableAmount, pascals: Difference }
+Row is csv.Csv
+
+// Converts one quantity to a pressure and back.
+pub type Scale { to_pressure: Curve, to_amount: Curve }
+pub data AirTable { altitude: Scale, airspeed: Scale }
+
+pub type BadTable = too_few_rows(Quantity) | wrong_trend(Quantity, from: Amount, to: Amount)
+
+BadTable is Shown {
+  fn text(self) -> LogLine {
+    match self {
+      :too_few_rows(quantity) => "it needs at least two rows for {quantity.name}"
+      :wrong_trend(quantity, from, to) => {
+        "the pressure must {quantity.trend} as {quantity.name} rises, but doesn't from {from} to {to}"
+      }
+    }
+  }
+}
+
+// Reads CSV with the columns `quantity`, `value` and `pascals`, whose rows may be in any order.
+pub fn parse(text: Str) -> AirTable {
+  rows = csv.decode<Row>(text, ',')
+  AirTable { altitude: scale_of(:altitude, rows), airspeed: scale_of(:airspeed, rows) }
+}
+
+fn scale_of(quantity: Quantity, all_rows: [Row]) -> Scale {
+  rows = all_rows.filter(row => row.quantity == quantity).sorted_by(row => row.value)
+  if rows.size < 2 { fail BadTable.too_few_rows(quantity) }
+  for i in 1..rows.size {
+    if not follows(rows[i - 1], rows[i]) {
+      fail BadTable.wrong_trend(quantity, from: rows[i - 1].value, to: rows[i].value)
+    }
+  }
+
+  points = rows.map(row => Point { x: row.value.units, y: row.pascals.units })
+  mirrored = points.map(point => Point { x: point.y, y: point.x }).sorted_by(point => point.x)
+  Scale {
+    to_pressure: Curve.through(points) else panic("no value is repeated"),
+    to_amount: Curve.through(mirrored) else panic("no pressure is repeated"),
+  }
+}
+
+// The table is read in both directions, so neither a value nor a pressure may repeat.
+fn follows(lower: Row, higher: Row) -> Bool {
+  lower.value < higher.value and match lower.quantity {
+    :altitude => higher.pascals < lower.pascals
+    :airspeed => higher.pascals > lower.pascals
+  }
+}
+
+// Returns none if the amount is off the table.
+pub fn Scale.pressure_for(self, amount: Amount) -> Difference? {
+  Pascals.units(try @to_pressure.y_at(amount.units))
+}
+
+// Returns none if the pressure is off the table.
+pub fn Scale.amount_at(self, pressure: Pascals) -> Amount? {
+  Amount.units(try @to_amount.y_at(pressure.units))
+}

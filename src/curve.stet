@@ -1,0 +1,69 @@
+// A curve made of straight lines between points.
+
+pub type Coordinate = Int where -1_000_000_000 <= it <= 1_000_000_000
+pub data Point { x: Coordinate, y: Coordinate }
+
+pub type Curve { points: List<Point> }
+  claim @points.size >= 2 and goes_right(@points)
+
+spec fn goes_right(points: [Point]) -> Bool {
+  every i in 1..points.size { points[i - 1].x < points[i].x }
+}
+
+// Whether (x, y) is between the two points, and within a half of the line that joins them.
+spec fn is_on_segment(left: Point, right: Point, x: Int, y: Int) -> Bool {
+  width = right.x - left.x
+  miss = (y - left.y) * width - (x - left.x) * (right.y - left.y)
+  left.x <= x <= right.x and -width <= 2 * miss <= width
+}
+
+// Returns none unless there are at least two points, and each is to the right of the last.
+pub fn Curve.through(points: [Point]) -> Curve? {
+  claim (result is not none) == (points.size >= 2 and goes_right(points))
+  claim if result is some(curve) { curve.points == points }
+
+  if points.size < 2 { return none }
+  for i in 1..points.size {
+    if points[i - 1].x >= points[i].x { return none }
+  }
+
+  Curve { points }
+}
+
+// Returns none beyond the curve's ends, since a guess there could be far out.
+pub fn Curve.y_at(self, x: Int) -> Coordinate? {
+  claim (result is not none) == (@points[0].x <= x <= @points[@points.size - 1].x)
+  claim if result is some(y) {
+    any i in 1..@points.size { is_on_segment(@points[i - 1], @points[i], x, y) }
+  }
+
+  var low = 0, high = @points.size - 1
+  if x < @points[low].x or x > @points[high].x { return none }
+  while high - low > 1 {
+    invariant 0 <= low < high < @points.size and @points[low].x <= x <= @points[high].x
+
+    middle = (low + high) / 2
+    if @points[middle].x <= x { low = middle } else { high = middle }
+  }
+
+  y = interpolate(@points[high - 1], @points[high], x)
+  prove is_on_segment(@points[high - 1], @points[high], x, y)
+  y
+}
+
+fn interpolate(left: Point, right: Point, x: Int) -> Coordinate {
+  require left.x <= x <= right.x and left.x < right.x
+  claim is_on_segment(left, right, x, result)
+  claim min(left.y, right.y) <= result <= max(left.y, right.y)
+
+  width = right.x - left.x
+  left.y + ((x - left.x) * (right.y - left.y) + width / 2).floor_div(width)
+}
+
+test "a curve passes through its points, and stops at its ends" {
+  points = [Point { x: -10, y: 100 }, Point { x: 0, y: 0 }, Point { x: 3, y: 2 }]
+  curve = Curve.through(points) else panic("the points go right")
+  for point in points { expect curve.y_at(point.x) == point.y }
+  expect curve.y_at(-4) == 40 and curve.y_at(1) == 1 and curve.y_at(2) == 1
+  expect curve.y_at(-11) is none and curve.y_at(4) is none
+}
