@@ -1,4 +1,5 @@
-const standard: Str = embed "../examples/standard-atmosphere.csv"
+import ./examples { table_file }
+
 const header = "quantity,value,pascals\n"
 const altitudes = "altitude,0,100000\naltitude,1000,96000\n"
 const airspeeds = "airspeed,0,0\nairspeed,100,1600\n"
@@ -41,7 +42,7 @@ test "the widest table doesn't overflow" {
 type Feet = Amount where -2000 <= it <= 60_000
 
 test "an altitude in the standard atmosphere reads back within 0.002 ft" (feet: Feet) {
-  scale = parse(standard).altitude
+  scale = parse(table_file).altitude
   pressure = scale.pressure_for(feet) else panic("it's on the table")
   expect ((scale.amount_at(pressure) else panic("it's on the table")) - feet).abs() <= 0.002
 }

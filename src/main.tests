@@ -1,9 +1,7 @@
 // These tests run the real main on a simulated network and clock, so a wait takes no time and a
 // race can be repeated.
 import server/scenarios { checkpoint, send_sigterm, start, write_bytes, write_bytes_until }
-
-const example_bench: Str = embed "../examples/bench.json"
-const example_table: Str = embed "../examples/standard-atmosphere.csv"
+import ./examples { bench_file, table_file }
 
 const arguments: List<Text> = [
   "--listen", "127.0.0.1:8090", "--bench", "bench.json", "--table", "table.csv",
@@ -13,7 +11,7 @@ fn with_server(scenario: fn()) {
   scenarios.run(
     main,
     settings: arguments.map(word => word[..]),
-    files: [("bench.json", example_bench), ("table.csv", example_table)],
+    files: [("bench.json", bench_file), ("table.csv", table_file)],
     scenario,
   )
 }
@@ -25,9 +23,9 @@ fn ask(connection: Str, line: Str) -> Text {
 }
 
 // Returns what the server logs as it refuses to start.
-fn startup_error(bench_file: Str = example_bench, table_file: Str = example_table) -> Text {
+fn startup_error(bench_text: Str = bench_file, table_text: Str = table_file) -> Text {
   var logged = ""
-  files: List<(Str, [u8])> = [("bench.json", bench_file), ("table.csv", table_file)]
+  files: List<(Str, [u8])> = [("bench.json", bench_text), ("table.csv", table_text)]
   scenarios.run(main, autostart: false, files: files, () => {
     since = checkpoint()
     start(arguments)
@@ -65,13 +63,13 @@ test "a bench that can't rest at ground pressure is refused" with scenarios {
     ("106000", "100000", "the instrument's static range must include ground pressure"),
     ("-200", "200", "the instrument's range of differences must include 0"),
   )
-  expect startup_error(example_bench.replace(right, wrong)).contains(message)
+  expect startup_error(bench_file.replace(right, wrong)).contains(message)
 }
 
 test "a bad table is refused, with the place to look" with scenarios {
-  expect startup_error(table_file: example_table + "altitude,1500,99000\n")
+  expect startup_error(table_text: table_file + "altitude,1500,99000\n")
     .contains("doesn't from 1000.000 to 1500.000")
-  expect startup_error(table_file: "quantity,value,pascals\nmach,1,2\n").contains("line 2")
+  expect startup_error(table_text: "quantity,value,pascals\nmach,1,2\n").contains("line 2")
 }
 
 test "a shutdown doesn't wait for an idle client" with scenarios {

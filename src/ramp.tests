@@ -1,0 +1,38 @@
+import ./examples { example_bench }
+
+fn ticks_to_arrive(bench: Bench, from: Hoses, to: Hoses) -> Int {
+  var hoses = from, ticks = 0
+  while hoses != to {
+    hoses = step(bench, hoses, to)
+    ticks += 1
+  }
+
+  ticks
+}
+
+test "the tightest of the four limits sets the pace" {
+  var bench = example_bench()
+  ground = bench.at_ground()
+  climbed = Hoses { static: 97_325, pitot: 97_325 }
+  expect ticks_to_arrive(bench, ground, climbed) == 100  // 4000 Pa at the instrument's 400 Pa/s
+  expect ticks_to_arrive(bench, ground, Hoses { ..ground, pitot: 106_325 }) == 200
+
+  bench.pump.static_rate = 200
+  expect ticks_to_arrive(bench, ground, climbed) == 200
+  bench.pump.pitot_rate = 100
+  expect ticks_to_arrive(bench, climbed, ground) == 400
+}
+
+test "a fast static hose waits for a slow pitot hose" {
+  var bench = example_bench()
+  bench.pump.pitot_rate = 10
+  expect step(bench, bench.at_ground(), Hoses { static: 50_000, pitot: 50_000 })
+    == Hoses { static: 101_324, pitot: 101_324 }
+}
+
+test "a ramp takes no longer than its slowest part needs" (from: Hoses, to: Hoses) {
+  static_seconds = F64(to.static - from.static).abs() / 400.0
+  difference_seconds = F64(to.difference() - from.difference()).abs() / 250.0
+  expected = max(static_seconds, difference_seconds) * 10.0
+  expect (F64(ticks_to_arrive(example_bench(), from, to)) - expected).abs() <= 1.0
+}
