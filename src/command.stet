@@ -1,12 +1,38 @@
 // The commands of the protocol, and how a line is read as one.
+import ./air_table { Amount }
 
-pub type Command = read_hoses
+pub type Command = read_hoses | read_target | aim(altitude: Amount?, airspeed: Amount?)
 
-pub type BadLine = unknown_command
+pub type BadLine = unknown_command | bad_arguments(usage: Text)
+
+table Verb | usage: Str {
+  read     | "read"
+  target   | "target"
+  goto     | "goto ALTITUDE AIRSPEED"
+  altitude | "altitude ALTITUDE"
+  airspeed | "airspeed AIRSPEED"
+}
 
 pub fn parse(line: Str) -> Command {
-  match line.lower_ascii().words().list() {
-    ["read"] => :read_hoses
-    else => fail BadLine.unknown_command
+  lower = line.lower_ascii()
+  words = lower.words().list()
+  verb = Verb.from_name(words.first() else "") else fail BadLine.unknown_command
+  with_arguments(verb, words[1..]) else fail BadLine.bad_arguments(verb.usage)
+}
+
+fn with_arguments(verb: Verb, arguments: [Str]) -> Command? {
+  match (verb, arguments) {
+    (:read, []) => :read_hoses
+    (:target, []) => :read_target
+    (:goto, [altitude, airspeed]) => :aim(try Amount.read(altitude), try Amount.read(airspeed))
+    (:altitude, [altitude]) => :aim(try Amount.read(altitude), none)
+    (:airspeed, [airspeed]) => :aim(none, try Amount.read(airspeed))
+    else => none
   }
 }
+
+expect parse("GoTo -500 120.25") == :aim(-500, 120.25)
+expect parse("airspeed 80") == :aim(none, 80)
+expect parse("goto 500") fails BadLine.bad_arguments("goto ALTITUDE AIRSPEED")
+expect parse("altitude 1.0001") fails BadLine.bad_arguments(_)
+expect parse("") fails BadLine.unknown_command

@@ -1,7 +1,18 @@
-// The one test set that all connections share.
+// The one test set that all connections share, and the clock that drives it.
 import shared_state { SharedState }
+import tasks
 import ./test_set { TestSet }
+import ./tick
 
 pub shared port Live = SharedState<TestSet>
 
 pub fn snapshot() -> TestSet { shared_state.read(Live, set => set) }
+
+// Runs until it's canceled. A late tick doesn't delay the next, so the simulation keeps real time.
+pub fn run_clock() {
+  var due = Clock.monotonic() + tick.length
+  while tasks.sleep(max(due - Clock.monotonic(), 0s)) is :woke {
+    shared_state.change(Live, (set, _) => set.tick())
+    due += tick.length
+  }
+}

@@ -36,6 +36,7 @@ fn main() {
       port => Console.line("listening on {address.line_with_port(port)}"),
       connection => talk.handle_connection(edit connection, air),
       talk.send_goodbye,
+      background: live.run_clock,
     )
     if not has_listened { tasks.quit(1) }
   }

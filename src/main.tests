@@ -1,6 +1,7 @@
 // These tests run the real main on a simulated network and clock, so a wait takes no time and a
 // race can be repeated.
-import server/scenarios { checkpoint, send_sigterm, start, write_bytes, write_bytes_until }
+import tasks
+import server/scenarios { checkpoint, send_sigterm, start, wait, write_bytes, write_bytes_until }
 import ./examples { bench_file, table_file }
 
 const arguments: List<Text> = [
@@ -22,6 +23,17 @@ fn ask(connection: Str, line: Str) -> Text {
   answer.bytes().utf8_lossy().trim_end()
 }
 
+// Returns the value of one `name=value` in a reply.
+fn field(answer: Str, name: Str) -> Text {
+  answer.words().filter_map(word => word.strip_prefix("{name}=")).first()
+    else panic("no {name} in {answer}")
+}
+
+fn number(answer: Str, name: Str) -> F64 {
+  field(answer, name).trim_chars(ascii_set_where(c => c.is_letter() or c == '/')).to_float()
+    else panic("no number for {name} in {answer}")
+}
+
 // Returns what the server logs as it refuses to start.
 fn startup_error(bench_text: Str = bench_file, table_text: Str = table_file) -> Text {
   var logged = ""
@@ -40,6 +52,61 @@ test "the hoses start at ground pressure" with scenarios {
   with_server(() => {
     expect ask("a", "read")
       == "ok altitude=0.0ft airspeed=0.0kt static=101325.000Pa pitot=101325.000Pa difference=0.000Pa"
+  })
+}
+
+test "a ramp takes real time, and ends exactly on its target" with scenarios {
+  with_server(() => {
+    arrived = "altitude=10000.0ft airspeed=250.0kt static=69681.600Pa pitot=80179.800Pa "
+      + "difference=10498.200Pa"
+    expect ask("a", "goto 10000 250") == "ok"
+    expect ask("b", "target") == "ok {arrived}"
+
+    // The static pressure has 31643.4 Pa to fall at 400 Pa/s, and the difference keeps step.
+    wait(39s)
+    halfway = ask("b", "read")
+    expect 85_400.0 < number(halfway, "static") < 85_700.0
+    expect 5180.0 < number(halfway, "difference") < 5300.0
+
+    wait(41s)
+    expect ask("b", "read").ends_with(arrived)
+  })
+}
+
+test "a refused target says why, and changes nothing" with scenarios {
+  with_server(() => {
+    expect ask("a", "goto -1000 100") == "ok"
+    before = ask("a", "target")
+    for (line, code) in [
+      ("goto 60000.001 0", "off-table"),
+      ("goto 0 -1", "off-table"),
+      ("altitude 9e15", "off-table"),
+      ("goto 55000 200", "static-limit"),
+      ("altitude -2000", "static-limit"),
+      ("goto 30000 450", "difference-limit"),
+      ("airspeed 400", "pump-range"),
+      ("goto 1000", "usage"),
+      ("altitude high", "usage"),
+    ] {
+      expect ask("a", line).starts_with("error {code} ")
+      expect ask("a", "target") == before
+    }
+  })
+}
+
+test "clients that set altitude and airspeed at once both get their way" with scenarios {
+  with_server(() => {
+    lines = ["altitude 10000", "airspeed 250"]
+    expect simulate(only: [], () => tasks.map(lines, line => ask(line, line))) == ["ok", "ok"]
+    expect ask("a", "target").starts_with("ok altitude=10000.0ft airspeed=250.0kt")
+  })
+}
+
+test "of two targets that the pump can't make together, just one is taken" with scenarios {
+  with_server(() => {
+    lines = ["altitude -1000", "airspeed 400"]
+    answers = simulate(only: [], () => tasks.map(lines, line => ask(line, line))).sorted()
+    expect answers[0].starts_with("error pump-range") and answers[1] == "ok"
   })
 }
 

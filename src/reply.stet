@@ -1,6 +1,21 @@
 // The text of the replies. Each is one line, which begins with `ok` or with `error` and a code.
 import ./air_table { AirTable, Amount }
+import ./command { BadLine }
 import ./pressure { Hoses }
+import ./refusal { Refusal }
+
+pub const ok = "ok"
+
+pub fn bad_line(problem: BadLine) -> Text {
+  match problem {
+    :unknown_command => "error unknown-command"
+    :bad_arguments(usage) => "error usage {usage}"
+  }
+}
+
+pub fn refused(reason: Refusal) -> Text {
+  "error {reason.name.replace("_", "-")} {reason.explanation}"
+}
 
 pub fn reading(hoses: Hoses, air: AirTable) -> Text {
   [

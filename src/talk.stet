@@ -1,10 +1,13 @@
 // Handles one connection: it reads each line, runs its command, and sends the reply.
 import net
+import shared_state
 import tasks
 import server/listener
-import ./air_table { AirTable }
+import ./air_table { AirTable, Amount, Scale }
 import ./command { Command }
-import ./live
+import ./live { Live }
+import ./pressure { Difference }
+import ./refusal { Refusal }
 import ./reply
 
 const max_line_size = 1024
@@ -23,19 +26,32 @@ pub fn handle_connection(edit connection: listener.Connection, air: AirTable) {
     line = connection.read_line(max_line_size).utf8_lossy()
     if line.is_blank() { continue }
 
-    // This closes the connection, since the client may be speaking some other protocol.
-    request = command.parse(line) catch :unknown_command {
-      return connection.send("error unknown-command\n")
+    request = command.parse(line) catch problem {
+      connection.send("{reply.bad_line(problem)}\n")
+      if problem is :unknown_command { return }  // The client may speak some other protocol.
+      continue
     }
 
-    connection.send("{run(request, air)}\n")
+    answer = run(request, air) catch reason { reply.refused(reason) }
+    connection.send("{answer}\n")
   }
 }
 
 fn run(request: Command, air: AirTable) -> Text {
   match request {
     :read_hoses => reply.reading(live.snapshot().hoses, air)
+    :read_target => reply.reading(live.snapshot().target, air)
+    :aim(altitude, airspeed) => {
+      static = pressure_for(air.altitude, altitude)
+      difference = pressure_for(air.airspeed, airspeed)
+      shared_state.change(Live, (set, _) => set.aim(static, difference))
+      reply.ok
+    }
   }
+}
+
+fn pressure_for(scale: Scale, amount: Amount?) -> Difference? {
+  scale.pressure_for(try amount) else fail Refusal.off_table
 }
 
 // The listener calls this whenever a connection ends, unless handle_connection returned normally.

@@ -1,7 +1,76 @@
 // The state of the test set, and its rules. Nothing here waits or reads a clock.
 import ./bench { Bench }
-import ./pressure { Hoses }
+import ./pressure { Difference, Hoses, Pressure }
+import ./ramp
+import ./refusal { Refusal }
 
-pub type TestSet { pub readonly bench: Bench, pub readonly hoses: Hoses }
+pub type TestSet {
+  pub readonly bench: Bench,
+  pub readonly hoses: Hoses,
+  pub readonly target: Hoses,
+}
+  // Neither the hoses nor their target is ever outside the instrument's limits or the pump's range.
+  claim is_allowed(@bench, @hoses.static.units, @hoses.pitot.units)
+  claim is_allowed(@bench, @target.static.units, @target.pitot.units)
+  claim every method { @bench == old @bench }
+  claim every method except [tick] { @hoses == old @hoses }
 
-pub fn TestSet.new(bench: Bench) -> TestSet { TestSet { bench, hoses: bench.at_ground() } }
+// The pressures are in counts.
+spec fn is_allowed(bench: Bench, static: Int, pitot: Int) -> Bool {
+  limits = bench.instrument
+  limits.min_difference.units <= pitot - static <= limits.max_difference.units
+    and limits.min_static.units <= static <= limits.max_static.units
+    and bench.pump.min.units <= static <= bench.pump.max.units
+    and bench.pump.min.units <= pitot <= bench.pump.max.units
+}
+
+pub fn TestSet.new(bench: Bench) -> TestSet {
+  TestSet { bench, hoses: bench.at_ground(), target: bench.at_ground() }
+}
+
+// Returns the limit that these pressures would break, if there is one.
+fn broken_limit(bench: Bench, static: Difference, difference: Difference) -> Refusal? {
+  claim (result is none) == is_allowed(bench, static.units, static.units + difference.units)
+
+  if not (bench.instrument.min_static <= static <= bench.instrument.max_static) {
+    return :static_limit
+  }
+
+  if not (bench.instrument.min_difference <= difference <= bench.instrument.max_difference) {
+    return :difference_limit
+  }
+
+  pitot = static + difference
+  if min(static, pitot) < bench.pump.min or max(static, pitot) > bench.pump.max {
+    return :pump_range
+  }
+
+  none
+}
+
+// Starts a ramp from wherever the hoses are. A part that's none keeps its present target.
+pub fn TestSet.aim(edit self, new_static: Difference?, new_difference: Difference?) {
+  spec static_asked = (new_static else (old @target).static).units
+  spec difference_asked = (new_difference else (old @target).difference()).units
+  claim succeeds == is_allowed(@bench, static_asked, static_asked + difference_asked)
+  claim if succeeds {
+    @target.static.units == static_asked and @target.difference().units == difference_asked
+  } else {
+    self == old self
+  }
+
+  static = new_static else @target.static
+  difference = new_difference else @target.difference()
+  if broken_limit(@bench, static, difference) is some(limit) { fail limit }
+  @target = Hoses { static, pitot: static + difference }
+}
+
+// Moves the simulation on by one tick.
+pub fn TestSet.tick(edit self) {
+  claim never panics
+  claim @target == old @target
+  claim ramp.is_gentle(@bench, old @hoses, @hoses)
+  claim ramp.is_pumpable(@bench, old @hoses, @hoses)
+
+  @hoses = ramp.step(@bench, @hoses, @target)
+}

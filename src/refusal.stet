@@ -1,0 +1,8 @@
+// Why a well-formed command wasn't carried out. A refused command changes nothing.
+
+pub table Refusal  | explanation: Str {
+  off_table        | "the table doesn't reach that altitude or airspeed"
+  static_limit     | "the instrument can't take that static pressure"
+  difference_limit | "the instrument can't take that difference between the hoses"
+  pump_range       | "the pump can't make that pressure"
+}
