@@ -1,7 +1,14 @@
 // The commands of the protocol, and how a line is read as one.
 import ./air_table { Amount }
 
-pub type Command = read_hoses | read_target | aim(altitude: Amount?, airspeed: Amount?)
+// At most a day.
+pub type Seconds = Int where 0 <= it <= 86_400
+
+pub type Command =
+  | read_hoses
+  | read_target
+  | aim(altitude: Amount?, airspeed: Amount?)
+  | wait(timeout: Seconds)
 
 pub type BadLine = unknown_command | bad_arguments(usage: Text)
 
@@ -11,6 +18,7 @@ table Verb | usage: Str {
   goto     | "goto ALTITUDE AIRSPEED"
   altitude | "altitude ALTITUDE"
   airspeed | "airspeed AIRSPEED"
+  wait     | "wait SECONDS"
 }
 
 pub fn parse(line: Str) -> Command {
@@ -27,6 +35,7 @@ fn with_arguments(verb: Verb, arguments: [Str]) -> Command? {
     (:goto, [altitude, airspeed]) => :aim(try Amount.read(altitude), try Amount.read(airspeed))
     (:altitude, [altitude]) => :aim(try Amount.read(altitude), none)
     (:airspeed, [airspeed]) => :aim(none, try Amount.read(airspeed))
+    (:wait, [timeout]) => :wait(try Seconds.of(try timeout.to_int()))
     else => none
   }
 }
@@ -35,4 +44,5 @@ expect parse("GoTo -500 120.25") == :aim(-500, 120.25)
 expect parse("airspeed 80") == :aim(none, 80)
 expect parse("goto 500") fails BadLine.bad_arguments("goto ALTITUDE AIRSPEED")
 expect parse("altitude 1.0001") fails BadLine.bad_arguments(_)
+expect parse(each("wait -1", "wait 86401", "wait 1.5")) fails BadLine.bad_arguments(_)
 expect parse("") fails BadLine.unknown_command

@@ -51,7 +51,7 @@ fn startup_error(bench_text: Str = bench_file, table_text: Str = table_file) -> 
 test "the hoses start at ground pressure" with scenarios {
   with_server(() => {
     expect ask("a", "read")
-      == "ok altitude=0.0ft airspeed=0.0kt static=101325.000Pa pitot=101325.000Pa difference=0.000Pa"
+      == "ok state=stable altitude=0.0ft airspeed=0.0kt static=101325.000Pa pitot=101325.000Pa difference=0.000Pa"
   })
 }
 
@@ -110,6 +110,40 @@ test "of two targets that the pump can't make together, just one is taken" with 
   })
 }
 
+test "a wait ends two seconds after the hoses arrive" with scenarios {
+  with_server(() => {
+    since = checkpoint()
+    expect ask("a", "altitude 1000") == "ok"  // This takes 9.1 s.
+    expect field(ask("a", "read"), "state") == "ramping"
+    expect ask("a", "wait 10").starts_with("error timeout")
+    expect field(ask("a", "read"), "state") == "settling"
+    expect ask("a", "wait 60").starts_with("ok state=stable altitude=1000.0ft airspeed=0.0kt")
+    expect 11_100 <= checkpoint().at - since.at <= 11_400
+
+    // The same target again doesn't disturb anything, but any other does.
+    expect ask("a", "altitude 1000") == "ok" and ask("a", "wait 0").starts_with("ok state=stable")
+    expect ask("a", "altitude 1000.001") == "ok" and ask("a", "wait 0").starts_with("error timeout")
+  })
+}
+
+test "several clients wait while another changes the target" with scenarios {
+  with_server(() => {
+    expect ask("a", "altitude 500") == "ok"
+    lines = ["wait 60", "altitude 100", "wait 59"]
+    answers = simulate(only: [], () => tasks.map(lines, line => ask(line, line)))
+    expect answers[0].starts_with("ok state=stable altitude=100.0ft") and answers[2] == answers[0]
+  })
+}
+
+test "commands that follow a wait are held until it ends" with scenarios {
+  with_server(() => {
+    expect ask("a", "altitude 100\nwait 60\naltitude 200") == "ok"
+    expect field(ask("b", "target"), "altitude") == "100.0ft"
+    wait(4s)
+    expect field(ask("b", "target"), "altitude") == "200.0ft"
+  })
+}
+
 test "case, spaces and blank lines don't matter" with scenarios {
   with_server(() => { expect ask("a", "\n \r\n  READ \r") == ask("a", "read") })
 }
@@ -139,9 +173,10 @@ test "a bad table is refused, with the place to look" with scenarios {
   expect startup_error(table_text: "quantity,value,pascals\nmach,1,2\n").contains("line 2")
 }
 
-test "a shutdown doesn't wait for an idle client" with scenarios {
+test "a shutdown doesn't wait for an idle or a waiting client" with scenarios {
   with_server(() => {
     expect ask("a", "read").starts_with("ok")
+    expect ask("b", "altitude 30000\nwait 600") == "ok"
     since = checkpoint()
     send_sigterm()
     expect since.exit_codes() == [0]

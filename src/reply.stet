@@ -3,6 +3,7 @@ import ./air_table { AirTable, Amount }
 import ./command { BadLine }
 import ./pressure { Hoses }
 import ./refusal { Refusal }
+import ./test_set { TestSet }
 
 pub const ok = "ok"
 
@@ -17,9 +18,14 @@ pub fn refused(reason: Refusal) -> Text {
   "error {reason.name.replace("_", "-")} {reason.explanation}"
 }
 
-pub fn reading(hoses: Hoses, air: AirTable) -> Text {
+pub fn reading(set: TestSet, air: AirTable) -> Text {
+  "ok state={set.status().name} {describe(set.hoses, air)}"
+}
+
+pub fn target(set: TestSet, air: AirTable) -> Text { "ok {describe(set.target, air)}" }
+
+fn describe(hoses: Hoses, air: AirTable) -> Text {
   [
-    "ok",
     "altitude={amount(air.altitude.amount_at(hoses.static), "ft")}",
     "airspeed={amount(air.airspeed.amount_at(hoses.difference()), "kt")}",
     "static={hoses.static}Pa",

@@ -9,6 +9,7 @@ import ./live { Live }
 import ./pressure { Difference }
 import ./refusal { Refusal }
 import ./reply
+import ./test_set { TestSet }
 
 const max_line_size = 1024
 
@@ -32,21 +33,43 @@ pub fn handle_connection(edit connection: listener.Connection, air: AirTable) {
       continue
     }
 
-    answer = run(request, air) catch reason { reply.refused(reason) }
+    answer = run(edit connection, request, air) catch Refusal(reason) { reply.refused(reason) }
     connection.send("{answer}\n")
   }
 }
 
-fn run(request: Command, air: AirTable) -> Text {
+fn run(edit connection: listener.Connection, request: Command, air: AirTable) -> Text {
   match request {
-    :read_hoses => reply.reading(live.snapshot().hoses, air)
-    :read_target => reply.reading(live.snapshot().target, air)
+    :read_hoses => reply.reading(live.snapshot(), air)
+    :read_target => reply.target(live.snapshot(), air)
     :aim(altitude, airspeed) => {
       static = pressure_for(air.altitude, altitude)
       difference = pressure_for(air.airspeed, airspeed)
       shared_state.change(Live, (set, _) => set.aim(static, difference))
       reply.ok
     }
+    :wait(timeout) => {
+      reply.reading(wait_until_stable(edit connection, Duration.from_seconds(timeout)), air)
+    }
+  }
+}
+
+// Returns the test set as it was at a moment when it was stable.
+fn wait_until_stable(edit connection: listener.Connection, timeout: Duration) -> TestSet {
+  claim if succeeds { result.is_stable() }
+
+  deadline = Clock.monotonic() + timeout
+  connection.flush()
+  loop {
+    set = live.snapshot()
+    if set.is_stable() { return set }
+    time_left = deadline - Clock.monotonic()
+    if time_left <= 0s { fail Refusal.timeout }
+
+    // A shutdown doesn't interrupt a wait, so each one is short. A client that has closed its
+    // sending side may still want its answer, so that doesn't end the loop.
+    if listener.is_draining() { fail listener.EndReason.draining }
+    _ = connection.wait_for(live.settled, min(time_left, 500ms), () => live.snapshot().is_stable())
   }
 }
 

@@ -3,17 +3,31 @@ import ./bench { Bench }
 import ./pressure { Difference, Hoses, Pressure }
 import ./ramp
 import ./refusal { Refusal }
+import ./tick
+
+const settling_ticks = 2 * tick.per_second
 
 pub type TestSet {
   pub readonly bench: Bench,
   pub readonly hoses: Hoses,
   pub readonly target: Hoses,
+  // how long the hoses have been on target, up to settling_ticks
+  rested_ticks: Int = settling_ticks,
 }
   // Neither the hoses nor their target is ever outside the instrument's limits or the pump's range.
   claim is_allowed(@bench, @hoses.static.units, @hoses.pitot.units)
   claim is_allowed(@bench, @target.static.units, @target.pitot.units)
   claim every method { @bench == old @bench }
   claim every method except [tick] { @hoses == old @hoses }
+
+  // Rest only counts on target, and starts again whenever the hoses or their target move.
+  claim 0 <= @rested_ticks <= settling_ticks and (@rested_ticks == 0 or @hoses == @target)
+  claim every method {
+    @rested_ticks == 0 or (@hoses == old @hoses and @target == old @target)
+  }
+  claim every method except [tick] { @rested_ticks <= old @rested_ticks }
+
+pub type Status = ramping | settling | stable
 
 // The pressures are in counts.
 spec fn is_allowed(bench: Bench, static: Int, pitot: Int) -> Bool {
@@ -26,6 +40,16 @@ spec fn is_allowed(bench: Bench, static: Int, pitot: Int) -> Bool {
 
 pub fn TestSet.new(bench: Bench) -> TestSet {
   TestSet { bench, hoses: bench.at_ground(), target: bench.at_ground() }
+}
+
+pub fn TestSet.status(self) -> Status {
+  if @is_stable() { :stable } else if @hoses == @target { :settling } else { :ramping }
+}
+
+pub fn TestSet.is_stable(self) -> Bool {
+  claim result == (@hoses == @target and @rested_ticks >= 2 * tick.per_second)
+
+  @rested_ticks == settling_ticks
 }
 
 // Returns the limit that these pressures would break, if there is one.
@@ -62,7 +86,14 @@ pub fn TestSet.aim(edit self, new_static: Difference?, new_difference: Differenc
   static = new_static else @target.static
   difference = new_difference else @target.difference()
   if broken_limit(@bench, static, difference) is some(limit) { fail limit }
-  @target = Hoses { static, pitot: static + difference }
+  @steer(Hoses { static, pitot: static + difference })
+}
+
+fn TestSet.steer(edit self, target: Hoses) {
+  proved require is_allowed(@bench, target.static.units, target.pitot.units)
+
+  if target != @target { @rested_ticks = 0 }
+  @target = target
 }
 
 // Moves the simulation on by one tick.
@@ -71,6 +102,8 @@ pub fn TestSet.tick(edit self) {
   claim @target == old @target
   claim ramp.is_gentle(@bench, old @hoses, @hoses)
   claim ramp.is_pumpable(@bench, old @hoses, @hoses)
+  claim @rested_ticks <= old @rested_ticks + 1
 
+  if @hoses == @target { @rested_ticks = min(@rested_ticks + 1, settling_ticks) }
   @hoses = ramp.step(@bench, @hoses, @target)
 }
