@@ -8,6 +8,9 @@ pub type Command =
   | read_hoses
   | read_target
   | aim(altitude: Amount?, airspeed: Amount?)
+  | hold
+  | go_to_ground
+  | vent
   | wait(timeout: Seconds)
 
 pub type BadLine = unknown_command | bad_arguments(usage: Text)
@@ -18,6 +21,9 @@ table Verb | usage: Str {
   goto     | "goto ALTITUDE AIRSPEED"
   altitude | "altitude ALTITUDE"
   airspeed | "airspeed AIRSPEED"
+  hold     | "hold"
+  ground   | "ground"
+  vent     | "vent"
   wait     | "wait SECONDS"
 }
 
@@ -35,6 +41,9 @@ fn with_arguments(verb: Verb, arguments: [Str]) -> Command? {
     (:goto, [altitude, airspeed]) => :aim(try Amount.read(altitude), try Amount.read(airspeed))
     (:altitude, [altitude]) => :aim(try Amount.read(altitude), none)
     (:airspeed, [airspeed]) => :aim(none, try Amount.read(airspeed))
+    (:hold, []) => :hold
+    (:ground, []) => :go_to_ground
+    (:vent, []) => :vent
     (:wait, [timeout]) => :wait(try Seconds.of(try timeout.to_int()))
     else => none
   }

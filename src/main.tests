@@ -51,7 +51,7 @@ fn startup_error(bench_text: Str = bench_file, table_text: Str = table_file) -> 
 test "the hoses start at ground pressure" with scenarios {
   with_server(() => {
     expect ask("a", "read")
-      == "ok state=stable altitude=0.0ft airspeed=0.0kt static=101325.000Pa pitot=101325.000Pa difference=0.000Pa"
+      == "ok state=vented altitude=0.0ft airspeed=0.0kt static=101325.000Pa pitot=101325.000Pa difference=0.000Pa"
   })
 }
 
@@ -141,6 +141,39 @@ test "commands that follow a wait are held until it ends" with scenarios {
     expect field(ask("b", "target"), "altitude") == "100.0ft"
     wait(4s)
     expect field(ask("b", "target"), "altitude") == "200.0ft"
+  })
+}
+
+test "a flight ends with a ramp to the ground, and then the vent" with scenarios {
+  with_server(() => {
+    at_rest = ask("a", "read")
+    expect ask("a", "goto 3000 120") == "ok" and ask("a", "wait 60").starts_with("ok")
+    expect ask("a", "vent").starts_with("error not-near-ground")
+    expect ask("a", "ground") == "ok"
+    expect ask("a", "vent").starts_with("error not-near-ground")
+    expect ask("a", "wait 60").starts_with("ok state=stable altitude=0.0ft airspeed=0.0kt")
+    expect ask("a", "vent") == "ok"
+    expect ask("a", "read") == at_rest
+  })
+}
+
+test "hold stops a ramp where it is" with scenarios {
+  with_server(() => {
+    expect ask("a", "goto 10000 250") == "ok"
+    wait(10s)
+    expect ask("a", "hold") == "ok"
+    held = field(ask("a", "read"), "static")
+    expect field(ask("a", "wait 3"), "static") == held and held != "101325.000Pa"
+  })
+}
+
+test "a vent that races with a new target leaves the set in one state or the other" with scenarios {
+  with_server(() => {
+    lines = ["altitude 1000", "vent"]
+    answers = simulate(only: [], () => tasks.map(lines, line => ask(line, line)))
+    end = ask("a", "wait 60")
+    expect end.starts_with("ok state=stable altitude=1000.0ft")
+      or (answers[1] == "ok" and end.starts_with("ok state=vented altitude=0.0ft"))
   })
 }
 

@@ -5,5 +5,6 @@ pub table Refusal  | explanation: Str {
   static_limit     | "the instrument can't take that static pressure"
   difference_limit | "the instrument can't take that difference between the hoses"
   pump_range       | "the pump can't make that pressure"
+  not_near_ground  | "both hoses must be near ground pressure first"
   timeout          | "the readings aren't stable yet"
 }

@@ -45,13 +45,20 @@ fn run(edit connection: listener.Connection, request: Command, air: AirTable) ->
     :aim(altitude, airspeed) => {
       static = pressure_for(air.altitude, altitude)
       difference = pressure_for(air.airspeed, airspeed)
-      shared_state.change(Live, (set, _) => set.aim(static, difference))
-      reply.ok
+      change(set => set.aim(static, difference))
     }
+    :hold => change(set => set.hold())
+    :go_to_ground => change(set => set.go_to_ground())
+    :vent => change(set => set.vent())
     :wait(timeout) => {
       reply.reading(wait_until_stable(edit connection, Duration.from_seconds(timeout)), air)
     }
   }
+}
+
+fn change(action: pure fn(edit TestSet) fails Refusal) -> Text {
+  shared_state.change(Live, (set, _) => action(edit set))
+  reply.ok
 }
 
 // Returns the test set as it was at a moment when it was stable.

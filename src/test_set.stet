@@ -7,18 +7,28 @@ import ./tick
 
 const settling_ticks = 2 * tick.per_second
 
+// What the hoses are connected to: the open air, or the pump.
+type Mode = vented | pumping
+
 pub type TestSet {
   pub readonly bench: Bench,
   pub readonly hoses: Hoses,
   pub readonly target: Hoses,
   // how long the hoses have been on target, up to settling_ticks
+  mode: Mode = :vented,
   rested_ticks: Int = settling_ticks,
 }
   // Neither the hoses nor their target is ever outside the instrument's limits or the pump's range.
   claim is_allowed(@bench, @hoses.static.units, @hoses.pitot.units)
   claim is_allowed(@bench, @target.static.units, @target.pitot.units)
   claim every method { @bench == old @bench }
-  claim every method except [tick] { @hoses == old @hoses }
+  claim every method except [tick, vent] { @hoses == old @hoses }
+
+  // The vent is only open at ground pressure, and only opens when both hoses are near it.
+  claim if @mode is :vented { @hoses == @bench.at_ground() and @target == @hoses }
+  claim every method {
+    if @mode is :vented { is_near_ground(@bench, old @hoses) }
+  }
 
   // Rest only counts on target, and starts again whenever the hoses or their target move.
   claim 0 <= @rested_ticks <= settling_ticks and (@rested_ticks == 0 or @hoses == @target)
@@ -27,7 +37,7 @@ pub type TestSet {
   }
   claim every method except [tick] { @rested_ticks <= old @rested_ticks }
 
-pub type Status = ramping | settling | stable
+pub type Status = vented | ramping | settling | stable
 
 // The pressures are in counts.
 spec fn is_allowed(bench: Bench, static: Int, pitot: Int) -> Bool {
@@ -38,11 +48,18 @@ spec fn is_allowed(bench: Bench, static: Int, pitot: Int) -> Bool {
     and bench.pump.min.units <= pitot <= bench.pump.max.units
 }
 
+spec fn is_near_ground(bench: Bench, hoses: Hoses) -> Bool {
+  low = bench.ground.units - bench.vent_window.units
+  high = bench.ground.units + bench.vent_window.units
+  low <= hoses.static.units <= high and low <= hoses.pitot.units <= high
+}
+
 pub fn TestSet.new(bench: Bench) -> TestSet {
   TestSet { bench, hoses: bench.at_ground(), target: bench.at_ground() }
 }
 
 pub fn TestSet.status(self) -> Status {
+  if @mode is :vented { return :vented }
   if @is_stable() { :stable } else if @hoses == @target { :settling } else { :ramping }
 }
 
@@ -86,11 +103,40 @@ pub fn TestSet.aim(edit self, new_static: Difference?, new_difference: Differenc
   static = new_static else @target.static
   difference = new_difference else @target.difference()
   if broken_limit(@bench, static, difference) is some(limit) { fail limit }
+  @mode = :pumping
   @steer(Hoses { static, pitot: static + difference })
+}
+
+// Stops wherever the hoses are.
+pub fn TestSet.hold(edit self) {
+  claim @target == old @hoses
+
+  @steer(@hoses)
+}
+
+// Starts a ramp to ground pressure, which is never refused.
+pub fn TestSet.go_to_ground(edit self) {
+  claim never panics
+  claim @target.static == @bench.ground and @target.pitot == @bench.ground
+
+  @steer(@bench.at_ground())
+}
+
+// Opens both hoses to the air, which evens out what little pressure is left at once.
+pub fn TestSet.vent(edit self) {
+  claim succeeds == is_near_ground(@bench, old @hoses)
+  claim if succeeds { @mode is :vented } else { self == old self }
+
+  furthest = max((@hoses.static - @bench.ground).abs(), (@hoses.pitot - @bench.ground).abs())
+  if furthest > @bench.vent_window { fail Refusal.not_near_ground }
+  @go_to_ground()
+  @hoses = @target
+  @mode = :vented
 }
 
 fn TestSet.steer(edit self, target: Hoses) {
   proved require is_allowed(@bench, target.static.units, target.pitot.units)
+  proved require @mode is not :vented or target == @target
 
   if target != @target { @rested_ticks = 0 }
   @target = target
