@@ -14,5 +14,9 @@
     "max_difference_pa": 36000,
     "static_pa_per_s": 400,
     "difference_pa_per_s": 250
+  },
+  "leaks": {
+    "static_percent_per_min": 0.05,
+    "pitot_percent_per_min": 0.08
   }
 }

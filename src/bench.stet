@@ -1,6 +1,7 @@
 // The bench: the pump, the attached instrument and the air around them, as the operator's file
 // describes them.
 import json { Json }
+import ./leak { Leaks }
 import ./pressure { Difference, Hoses, Pascals, Pressure }
 
 // Pascals per second.
@@ -36,7 +37,13 @@ pub Instrument is Json {
 }
 
 // A hose is near ground pressure when it's within `vent_window` of it.
-pub data Bench { ground: Pressure, vent_window: Pressure, pump: Pump, instrument: Instrument }
+pub data Bench {
+  ground: Pressure,
+  vent_window: Pressure,
+  pump: Pump,
+  instrument: Instrument,
+  first_leaks: Leaks = Leaks {},
+}
   where pump.min <= ground <= pump.max, "the pump's range must include ground pressure",
     instrument.min_static <= ground <= instrument.max_static,
     "the instrument's static range must include ground pressure",
@@ -46,6 +53,7 @@ pub data Bench { ground: Pressure, vent_window: Pressure, pump: Pump, instrument
 pub Bench is Json {
   ground as "ground_pa"
   vent_window as "vent_window_pa"
+  first_leaks as "leaks"
 }
 
 pub fn Bench.at_ground(self) -> Hoses { Hoses { static: @ground, pitot: @ground } }

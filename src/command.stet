@@ -1,5 +1,6 @@
 // The commands of the protocol, and how a line is read as one.
 import ./air_table { Amount }
+import ./leak { Leak, Percent }
 
 // At most a day.
 pub type Seconds = Int where 0 <= it <= 86_400
@@ -11,6 +12,7 @@ pub type Command =
   | hold
   | go_to_ground
   | vent
+  | set_leaks(static: Leak?, pitot: Leak?)
   | wait(timeout: Seconds)
 
 pub type BadLine = unknown_command | bad_arguments(usage: Text)
@@ -24,6 +26,7 @@ table Verb | usage: Str {
   hold     | "hold"
   ground   | "ground"
   vent     | "vent"
+  leak     | "leak static|pitot PERCENT_PER_MINUTE"
   wait     | "wait SECONDS"
 }
 
@@ -44,14 +47,23 @@ fn with_arguments(verb: Verb, arguments: [Str]) -> Command? {
     (:hold, []) => :hold
     (:ground, []) => :go_to_ground
     (:vent, []) => :vent
+    (:leak, ["static", size]) => :set_leaks(try read_leak(size), none)
+    (:leak, ["pitot", size]) => :set_leaks(none, try read_leak(size))
     (:wait, [timeout]) => :wait(try Seconds.of(try timeout.to_int()))
     else => none
   }
 }
+
+fn read_leak(word: Str) -> Leak? { Leak.of(try Percent.read(word)) }
 
 expect parse("GoTo -500 120.25") == :aim(-500, 120.25)
 expect parse("airspeed 80") == :aim(none, 80)
 expect parse("goto 500") fails BadLine.bad_arguments("goto ALTITUDE AIRSPEED")
 expect parse("altitude 1.0001") fails BadLine.bad_arguments(_)
 expect parse(each("wait -1", "wait 86401", "wait 1.5")) fails BadLine.bad_arguments(_)
+
+expect parse(each("leak pitot -1", "leak static 60000.001", "leak 1")) fails BadLine.bad_arguments(
+  _
+)
+
 expect parse("") fails BadLine.unknown_command

@@ -177,6 +177,28 @@ test "a vent that races with a new target leaves the set in one state or the oth
   })
 }
 
+test "a ramp stalls where a leak matches the pump, and can still come back" with scenarios {
+  with_server(() => {
+    // This leaks a tenth of the gap each second, so the pump's 1200 Pa/s holds a gap of 12,000 Pa.
+    expect ask("a", "leak pitot 600") == "ok" and ask("a", "goto 10000 0") == "ok"
+    expect ask("a", "wait 200").starts_with("error timeout")
+    expect ask("a", "read").ends_with("static=89325.000Pa pitot=89325.000Pa difference=0.000Pa")
+    expect ask("a", "leak pitot 601").starts_with("error leak-too-large")
+
+    expect ask("a", "ground") == "ok" and ask("a", "wait 40").starts_with("ok")
+    expect ask("a", "vent") == "ok"
+  })
+}
+
+test "mending a leak lets a stalled ramp finish" with scenarios {
+  with_server(() => {
+    expect ask("a", "leak static 60000") == "ok" and ask("a", "altitude 1000") == "ok"
+    expect ask("a", "wait 30").starts_with("error timeout")
+    expect ask("b", "leak static 0") == "ok"
+    expect ask("a", "wait 30").starts_with("ok state=stable altitude=1000.0ft")
+  })
+}
+
 test "case, spaces and blank lines don't matter" with scenarios {
   with_server(() => { expect ask("a", "\n \r\n  READ \r") == ask("a", "read") })
 }

@@ -4,11 +4,23 @@
 // limit is tightest. So the difference goes steadily from one allowed value to another, however
 // unlike the pump's two rates are.
 import ./bench { Bench, Rate }
+import ./leak { Leaks, drift, drift_is_gradual }
 import ./pressure { Hoses, Pascals }
 import ./tick
 
 spec fn is_between(from: Pascals, at: Pascals, to: Pascals) -> Bool {
   from <= at <= to or to <= at <= from
+}
+
+// Whether nothing has overshot or gone the wrong way, and neither the static pressure nor the
+// difference has arrived ahead of the other.
+spec fn is_on_the_way(from: Hoses, at: Hoses, to: Hoses) -> Bool {
+  static_arrived = from.static != to.static and at.static == to.static
+  difference_arrived = from.difference() != to.difference() and at.difference() == to.difference()
+  is_between(from.static, at.static, to.static)
+    and is_between(from.pitot, at.pitot, to.pitot)
+    and is_between(from.difference(), at.difference(), to.difference())
+    and (at == to or not (static_arrived or difference_arrived))
 }
 
 // Whether a change of this many counts in each tick keeps to the rate.
@@ -20,10 +32,18 @@ pub spec fn is_gentle(bench: Bench, from: Hoses, to: Hoses) -> Bool {
     and keeps_to(to.difference().units - from.difference().units, bench.instrument.difference_rate)
 }
 
-// Whether the pump can make this change in one tick.
-pub spec fn is_pumpable(bench: Bench, from: Hoses, to: Hoses) -> Bool {
-  keeps_to(to.static.units - from.static.units, bench.pump.static_rate)
-    and keeps_to(to.pitot.units - from.pitot.units, bench.pump.pitot_rate)
+// Whether the pump can make this change in one tick, along with making up for the leaks.
+pub spec fn is_pumpable(bench: Bench, leaks: Leaks, from: Hoses, to: Hoses) -> Bool {
+  static_leaked = from.static.units + drift(leaks.static, from.static, bench.ground)
+  pitot_leaked = from.pitot.units + drift(leaks.pitot, from.pitot, bench.ground)
+  keeps_to(to.static.units - static_leaked, bench.pump.static_rate)
+    and keeps_to(to.pitot.units - pitot_leaked, bench.pump.pitot_rate)
+}
+
+// Whether the pump could hold these pressures with two counts a tick to spare, for rounding.
+pub spec fn is_within_reach(bench: Bench, leaks: Leaks, hoses: Hoses) -> Bool {
+  keeps_to(drift(leaks.static, hoses.static, bench.ground).abs() + 2, bench.pump.static_rate)
+    and keeps_to(drift(leaks.pitot, hoses.pitot, bench.ground).abs() + 2, bench.pump.pitot_rate)
 }
 
 // How many counts the static pressure and the difference have left to go.
@@ -32,41 +52,74 @@ pub spec fn distance(from: Hoses, to: Hoses) -> Int {
     + (to.difference().units - from.difference().units).abs()
 }
 
-// Returns where the hoses are one tick later.
-pub fn step(bench: Bench, from: Hoses, to: Hoses) -> Hoses {
+// Whether the pump can keep the hoses where they are.
+pub fn can_hold(bench: Bench, leaks: Leaks, hoses: Hoses) -> Bool {
+  claim result == is_pumpable(bench, leaks, hoses, hoses)
+
+  drift(leaks.static, hoses.static, bench.ground).abs() <= per_tick(bench.pump.static_rate)
+    and drift(leaks.pitot, hoses.pitot, bench.ground).abs() <= per_tick(bench.pump.pitot_rate)
+}
+
+// Returns where the hoses are one tick later. A ramp stalls before a leak can beat the pump.
+pub fn step(bench: Bench, leaks: Leaks, from: Hoses, to: Hoses) -> Hoses {
+  proved require can_hold(bench, leaks, from)
+  claim can_hold(bench, leaks, result)
   claim never panics
-  claim is_gentle(bench, from, result) and is_pumpable(bench, from, result)
-  claim from == to or distance(result, to) < distance(from, to)
+  claim is_gentle(bench, from, result)
+  claim is_pumpable(bench, leaks, from, result)
+  claim if from != to and is_within_reach(bench, leaks, to) {
+    distance(result, to) < distance(from, to)
+  }
 
-  // Nothing overshoots, or goes the wrong way.
-  claim is_between(from.static, result.static, to.static)
-  claim is_between(from.pitot, result.pitot, to.pitot)
-  claim is_between(from.difference(), result.difference(), to.difference())
+  claim is_on_the_way(from, result, to)
 
-  // The static pressure and the difference arrive together.
-  claim if from.static != to.static and result.static == to.static { result == to }
-  claim if from.difference() != to.difference() and result.difference() == to.difference() {
-    result == to
+  static_drift = drift(leaks.static, from.static, bench.ground)
+  pitot_drift = drift(leaks.pitot, from.pitot, bench.ground)
+  static_pace = pump_pace(bench.pump.static_rate, static_drift, to.static - from.static)
+  pitot_pace = pump_pace(bench.pump.pitot_rate, pitot_drift, to.pitot - from.pitot)
+  proof drift_is_gradual(leaks.static, from.static, to.static, bench.ground)
+  proof drift_is_gradual(leaks.pitot, from.pitot, to.pitot, bench.ground)
+
+  // If a leak takes all that the pump has for one hose, the other has to wait with it.
+  if static_pace == 0 or pitot_pace == 0 { return from }
+
+  pace = Pace {
+    static: min(static_pace, per_tick(bench.instrument.static_rate)),
+    pitot: pitot_pace,
+    difference: per_tick(bench.instrument.difference_rate),
+  }
+
+  next = along_line(from, to, pace)
+  proof drift_is_gradual(leaks.static, from.static, next.static, bench.ground)
+  proof drift_is_gradual(leaks.pitot, from.pitot, next.pitot, bench.ground)
+  next
+}
+
+// The most counts that each pressure may move in this tick.
+data Pace { static: Int, pitot: Int, difference: Int }
+  where static >= 1, pitot >= 1, difference >= 1
+
+// Divides the way to the target into as few equal steps as the pace allows, and takes the first.
+fn along_line(from: Hoses, to: Hoses, pace: Pace) -> Hoses {
+  claim never panics
+  claim (result.static - from.static).units.abs() <= pace.static
+  claim (result.pitot - from.pitot).units.abs() <= pace.pitot
+  claim (result.difference() - from.difference()).units.abs() <= pace.difference
+  claim is_on_the_way(from, result, to)
+  claim if from != to and pace.static >= 2 and pace.pitot >= 2 and pace.difference >= 2 {
+    result != from
   }
 
   static_left = (to.static - from.static).units
-  pitot_left = (to.pitot - from.pitot).units
-  difference_left = pitot_left - static_left
+  difference_left = (to.difference() - from.difference()).units
   ticks = max(
-    max(
-      ticks_for(static_left, per_tick(bench.pump.static_rate)),
-      ticks_for(pitot_left, per_tick(bench.pump.pitot_rate)),
-    ),
-    max(
-      ticks_for(static_left, per_tick(bench.instrument.static_rate)),
-      ticks_for(difference_left, per_tick(bench.instrument.difference_rate)),
-    ),
+    max(ticks_for(static_left, pace.static), ticks_for(difference_left, pace.difference)),
+    ticks_for(static_left + difference_left, pace.pitot),
   )
 
-  proof shares_fit(static_left, 0, ticks, per_tick(bench.pump.static_rate))
-  proof shares_fit(static_left, 0, ticks, per_tick(bench.instrument.static_rate))
-  proof shares_fit(difference_left, 0, ticks, per_tick(bench.instrument.difference_rate))
-  proof shares_fit(static_left, difference_left, ticks, per_tick(bench.pump.pitot_rate))
+  proof shares_fit(static_left, 0, ticks, pace.static)
+  proof shares_fit(difference_left, 0, ticks, pace.difference)
+  proof shares_fit(static_left, difference_left, ticks, pace.pitot)
 
   // The pitot hose takes the rounding, so that the difference never moves backward by a count.
   static_step = static_left / ticks
@@ -75,6 +128,11 @@ pub fn step(bench: Bench, from: Hoses, to: Hoses) -> Hoses {
     static: from.static + Pascals.units(static_step),
     pitot: from.pitot + Pascals.units(pitot_step),
   }
+}
+
+// The most counts that a hose can move toward its target in a tick. Its leak may help or hinder.
+fn pump_pace(rate: Rate, leaked: Int, left: Pascals) -> Int {
+  per_tick(rate) + left.units.sign() * leaked
 }
 
 // The most counts that a tick may move at this rate.

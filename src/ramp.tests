@@ -1,9 +1,10 @@
 import ./examples { example_bench }
 
-fn ticks_to_arrive(bench: Bench, from: Hoses, to: Hoses) -> Int {
+fn ticks_to_arrive(bench: Bench, from: Hoses, to: Hoses, leaks: Leaks = Leaks {}) -> Int {
   var hoses = from, ticks = 0
   while hoses != to {
-    hoses = step(bench, hoses, to)
+    expect can_hold(bench, leaks, hoses)
+    hoses = step(bench, leaks, hoses, to)
     ticks += 1
   }
 
@@ -26,7 +27,7 @@ test "the tightest of the four limits sets the pace" {
 test "a fast static hose waits for a slow pitot hose" {
   var bench = example_bench()
   bench.pump.pitot_rate = 10
-  expect step(bench, bench.at_ground(), Hoses { static: 50_000, pitot: 50_000 })
+  expect step(bench, Leaks {}, bench.at_ground(), Hoses { static: 50_000, pitot: 50_000 })
     == Hoses { static: 101_324, pitot: 101_324 }
 }
 
@@ -35,4 +36,14 @@ test "a ramp takes no longer than its slowest part needs" (from: Hoses, to: Hose
   difference_seconds = F64(to.difference() - from.difference()).abs() / 250.0
   expected = max(static_seconds, difference_seconds) * 10.0
   expect (F64(ticks_to_arrive(example_bench(), from, to)) - expected).abs() <= 1.0
+}
+
+test "a leak slows the way out, and speeds the way back" {
+  var bench = example_bench()
+  bench.pump.static_rate = 100
+  high = Hoses { static: 96_325, pitot: 96_325 }
+  leaks = Leaks { static: 60 }  // At 5000 Pa from the ground, this is half of the pump's rate.
+  expect ticks_to_arrive(bench, bench.at_ground(), high) == 500
+  expect 690 <= ticks_to_arrive(bench, bench.at_ground(), high, leaks) <= 696  // 1000 ln 2
+  expect 403 <= ticks_to_arrive(bench, high, bench.at_ground(), leaks) <= 409  // 1000 ln 1.5
 }

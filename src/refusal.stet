@@ -6,5 +6,6 @@ pub table Refusal  | explanation: Str {
   difference_limit | "the instrument can't take that difference between the hoses"
   pump_range       | "the pump can't make that pressure"
   not_near_ground  | "both hoses must be near ground pressure first"
+  leak_too_large   | "the pump couldn't hold the present pressure against that leak"
   timeout          | "the readings aren't stable yet"
 }

@@ -50,6 +50,7 @@ fn run(edit connection: listener.Connection, request: Command, air: AirTable) ->
     :hold => change(set => set.hold())
     :go_to_ground => change(set => set.go_to_ground())
     :vent => change(set => set.vent())
+    :set_leaks(static, pitot) => change(set => set.set_leaks(static, pitot))
     :wait(timeout) => {
       reply.reading(wait_until_stable(edit connection, Duration.from_seconds(timeout)), air)
     }

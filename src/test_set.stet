@@ -1,5 +1,6 @@
 // The state of the test set, and its rules. Nothing here waits or reads a clock.
 import ./bench { Bench }
+import ./leak { Leak, Leaks }
 import ./pressure { Difference, Hoses, Pressure }
 import ./ramp
 import ./refusal { Refusal }
@@ -15,12 +16,14 @@ pub type TestSet {
   pub readonly hoses: Hoses,
   pub readonly target: Hoses,
   // how long the hoses have been on target, up to settling_ticks
+  pub readonly leaks: Leaks,
   mode: Mode = :vented,
   rested_ticks: Int = settling_ticks,
 }
   // Neither the hoses nor their target is ever outside the instrument's limits or the pump's range.
   claim is_allowed(@bench, @hoses.static.units, @hoses.pitot.units)
   claim is_allowed(@bench, @target.static.units, @target.pitot.units)
+  claim ramp.can_hold(@bench, @leaks, @hoses)
   claim every method { @bench == old @bench }
   claim every method except [tick, vent] { @hoses == old @hoses }
 
@@ -55,7 +58,7 @@ spec fn is_near_ground(bench: Bench, hoses: Hoses) -> Bool {
 }
 
 pub fn TestSet.new(bench: Bench) -> TestSet {
-  TestSet { bench, hoses: bench.at_ground(), target: bench.at_ground() }
+  TestSet { bench, hoses: bench.at_ground(), target: bench.at_ground(), leaks: bench.first_leaks }
 }
 
 pub fn TestSet.status(self) -> Status {
@@ -142,14 +145,35 @@ fn TestSet.steer(edit self, target: Hoses) {
   @target = target
 }
 
+// A leak that's none stays as it is.
+pub fn TestSet.set_leaks(edit self, static: Leak?, pitot: Leak?) {
+  spec asked = Leaks {
+    static: static else (old @leaks).static,
+    pitot: pitot else (old @leaks).pitot,
+  }
+
+  claim succeeds == ramp.can_hold(@bench, asked, @hoses)
+  claim @leaks == if succeeds { asked } else { old @leaks }
+
+  leaks = Leaks { static: static else @leaks.static, pitot: pitot else @leaks.pitot }
+  if not ramp.can_hold(@bench, leaks, @hoses) { fail Refusal.leak_too_large }
+  @leaks = leaks
+}
+
 // Moves the simulation on by one tick.
 pub fn TestSet.tick(edit self) {
   claim never panics
   claim @target == old @target
   claim ramp.is_gentle(@bench, old @hoses, @hoses)
-  claim ramp.is_pumpable(@bench, old @hoses, @hoses)
+  claim ramp.is_pumpable(@bench, @leaks, old @hoses, @hoses)
+
+  // No leak can keep the hoses from the ground.
+  claim if @target == @bench.at_ground() and old @hoses != @target {
+    ramp.distance(@hoses, @target) < ramp.distance(old @hoses, @target)
+  }
+
   claim @rested_ticks <= old @rested_ticks + 1
 
   if @hoses == @target { @rested_ticks = min(@rested_ticks + 1, settling_ticks) }
-  @hoses = ramp.step(@bench, @hoses, @target)
+  @hoses = ramp.step(@bench, @leaks, @hoses, @target)
 }
