@@ -1,6 +1,7 @@
 // The commands of the protocol, and how a line is read as one.
 import ./air_table { Amount }
 import ./leak { Leak, Percent }
+import ./leak_check { Length }
 
 // At most a day.
 pub type Seconds = Int where 0 <= it <= 86_400
@@ -13,6 +14,8 @@ pub type Command =
   | go_to_ground
   | vent
   | set_leaks(static: Leak?, pitot: Leak?)
+  | start_leak_check(Length)
+  | read_leak_report
   | wait(timeout: Seconds)
 
 pub type BadLine = unknown_command | bad_arguments(usage: Text)
@@ -27,6 +30,8 @@ table Verb | usage: Str {
   ground   | "ground"
   vent     | "vent"
   leak     | "leak static|pitot PERCENT_PER_MINUTE"
+  check    | "check SECONDS"
+  report   | "report"
   wait     | "wait SECONDS"
 }
 
@@ -49,6 +54,8 @@ fn with_arguments(verb: Verb, arguments: [Str]) -> Command? {
     (:vent, []) => :vent
     (:leak, ["static", size]) => :set_leaks(try read_leak(size), none)
     (:leak, ["pitot", size]) => :set_leaks(none, try read_leak(size))
+    (:check, [seconds]) => :start_leak_check(try Length.of(try seconds.to_int()))
+    (:report, []) => :read_leak_report
     (:wait, [timeout]) => :wait(try Seconds.of(try timeout.to_int()))
     else => none
   }
@@ -60,7 +67,7 @@ expect parse("GoTo -500 120.25") == :aim(-500, 120.25)
 expect parse("airspeed 80") == :aim(none, 80)
 expect parse("goto 500") fails BadLine.bad_arguments("goto ALTITUDE AIRSPEED")
 expect parse("altitude 1.0001") fails BadLine.bad_arguments(_)
-expect parse(each("wait -1", "wait 86401", "wait 1.5")) fails BadLine.bad_arguments(_)
+expect parse(each("wait -1", "wait 86401", "wait 1.5", "check 0")) fails BadLine.bad_arguments(_)
 
 expect parse(each("leak pitot -1", "leak static 60000.001", "leak 1")) fails BadLine.bad_arguments(
   _

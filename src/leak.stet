@@ -18,11 +18,12 @@ pub Leaks is Json {
   pitot as "pitot_percent_per_min"
 }
 
-// The counts that a leak adds to a hose's pressure in one tick.
+// The counts that a leak adds to a hose's pressure in one tick. It's rounded to the nearest, since
+// always rounding down would make a leak check read low.
 pub fn drift(leak: Leak, pressure: Pressure, ground: Pressure) -> Int {
   claim min(pressure, ground).units <= pressure.units + result <= max(pressure, ground).units
 
-  (ground - pressure).units * leak.units / whole_gap
+  ((ground - pressure).units * leak.units + whole_gap / 2).floor_div(whole_gap)
 }
 
 // The drift falls as the pressure rises, and never by more than the pressure rose.

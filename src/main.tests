@@ -34,6 +34,11 @@ fn number(answer: Str, name: Str) -> F64 {
     else panic("no number for {name} in {answer}")
 }
 
+fn fly_to(altitude_and_airspeed: Str) {
+  expect ask("a", "goto {altitude_and_airspeed}") == "ok"
+  expect ask("a", "wait 600").starts_with("ok state=stable")
+}
+
 // Returns what the server logs as it refuses to start.
 fn startup_error(bench_text: Str = bench_file, table_text: Str = table_file) -> Text {
   var logged = ""
@@ -180,9 +185,10 @@ test "a vent that races with a new target leaves the set in one state or the oth
 test "a ramp stalls where a leak matches the pump, and can still come back" with scenarios {
   with_server(() => {
     // This leaks a tenth of the gap each second, so the pump's 1200 Pa/s holds a gap of 12,000 Pa.
+    // A tick's drift rounds up to all that the pump has 0.05 Pa before that.
     expect ask("a", "leak pitot 600") == "ok" and ask("a", "goto 10000 0") == "ok"
     expect ask("a", "wait 200").starts_with("error timeout")
-    expect ask("a", "read").ends_with("static=89325.000Pa pitot=89325.000Pa difference=0.000Pa")
+    expect ask("a", "read").ends_with("static=89325.050Pa pitot=89325.050Pa difference=0.000Pa")
     expect ask("a", "leak pitot 601").starts_with("error leak-too-large")
 
     expect ask("a", "ground") == "ok" and ask("a", "wait 40").starts_with("ok")
@@ -196,6 +202,69 @@ test "mending a leak lets a stalled ramp finish" with scenarios {
     expect ask("a", "wait 30").starts_with("error timeout")
     expect ask("b", "leak static 0") == "ok"
     expect ask("a", "wait 30").starts_with("ok state=stable altitude=1000.0ft")
+  })
+}
+
+test "a leak check reports the drift per minute, and then regains the target" with scenarios {
+  with_server(() => {
+    expect ask("a", "leak static 1") == "ok" and ask("a", "leak pitot 0") == "ok"
+    fly_to("10000 250")
+    before = ask("a", "read")
+    expect ask("a", "check 30") == "ok"
+    wait(29s)
+    expect field(ask("a", "read"), "state") == "checking"
+    for line in ["report", "check 5", "altitude 0"] {
+      expect ask("b", line).starts_with("error checking")
+    }
+
+    expect ask("a", "wait 10") == before
+
+    // The gap of 31643.4 Pa shrinks by 1 - exp(-0.005), or 157.82 Pa, in the half minute. On the
+    // table, a foot is 2.7469 Pa there, and a knot is 85.1 Pa.
+    report = ask("a", "report")
+    expect report.starts_with("ok seconds=30 altitude=-114.9ft/min airspeed=-3.7kt/min")
+    expect 315.6 < number(report, "static") < 315.7 and field(report, "pitot") == "0.000Pa/min"
+    expect number(report, "difference") == -number(report, "static")
+  })
+}
+
+test "a leak check needs stable readings" with scenarios {
+  with_server(() => {
+    expect ask("a", "report").starts_with("error no-check")
+    expect ask("a", "check 5").starts_with("error not-stable")
+    expect ask("a", "altitude 1000") == "ok" and ask("a", "check 5").starts_with("error not-stable")
+  })
+}
+
+test "a leak check is abandoned before the difference reaches its limit" with scenarios {
+  with_server(() => {
+    expect ask("a", "leak static 1") == "ok"
+    fly_to("10000 0")
+    expect ask("a", "check 10") == "ok" and ask("a", "wait 20").starts_with("ok")
+    expect field(ask("a", "report"), "airspeed") == "off-table"  // The difference was below zero.
+
+    // At about 5 Pa/s, the difference would pass -200 Pa after 40 s.
+    expect ask("a", "check 600") == "ok" and ask("a", "wait 50").starts_with("ok")
+    expect ask("a", "report").starts_with("error check-abandoned")
+  })
+}
+
+test "a leak check that's interrupted leaves no report" with scenarios {
+  with_server(() => {
+    fly_to("10 0")
+    expect ask("a", "check 1") == "ok" and ask("a", "wait 10").starts_with("ok")
+    expect ask("a", "check 60") == "ok" and ask("b", each("hold", "ground", "vent")) == "ok"
+    expect ask("a", "wait 10").starts_with("ok")
+    expect ask("a", "report").starts_with("error check-canceled")
+  })
+}
+
+test "of several leak checks that are asked for at once, one runs" with scenarios {
+  with_server(() => {
+    fly_to("10 0")
+    answers = simulate(only: [], () => tasks.map_index(3, i => ask("client-{i}", "check 600")))
+    expect answers.count(answer => answer == "ok") == 1
+    expect answers.count(answer => answer.starts_with("error checking")) == 2
   })
 }
 

@@ -7,5 +7,10 @@ pub table Refusal  | explanation: Str {
   pump_range       | "the pump can't make that pressure"
   not_near_ground  | "both hoses must be near ground pressure first"
   leak_too_large   | "the pump couldn't hold the present pressure against that leak"
+  not_stable       | "a leak check needs stable readings, with the vent shut"
+  checking         | "a leak check is running"
+  no_check         | "no leak check has been run"
+  check_abandoned  | "the pump took over, since the leak would have harmed the instrument"
+  check_canceled   | "the leak check was stopped before its time"
   timeout          | "the readings aren't stable yet"
 }

@@ -51,6 +51,8 @@ fn run(edit connection: listener.Connection, request: Command, air: AirTable) ->
     :go_to_ground => change(set => set.go_to_ground())
     :vent => change(set => set.vent())
     :set_leaks(static, pitot) => change(set => set.set_leaks(static, pitot))
+    :start_leak_check(seconds) => change(set => set.start_leak_check(seconds))
+    :read_leak_report => reply.leak_report(live.snapshot().leak_report(), air)
     :wait(timeout) => {
       reply.reading(wait_until_stable(edit connection, Duration.from_seconds(timeout)), air)
     }

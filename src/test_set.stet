@@ -1,6 +1,7 @@
 // The state of the test set, and its rules. Nothing here waits or reads a clock.
 import ./bench { Bench }
-import ./leak { Leak, Leaks }
+import ./leak { Leak, Leaks, drift_is_gradual }
+import ./leak_check { Length, Outcome, Progress, Report, drifted, is_too_sudden }
 import ./pressure { Difference, Hoses, Pressure }
 import ./ramp
 import ./refusal { Refusal }
@@ -8,8 +9,8 @@ import ./tick
 
 const settling_ticks = 2 * tick.per_second
 
-// What the hoses are connected to: the open air, or the pump.
-type Mode = vented | pumping
+// What the hoses are connected to: the open air, the pump, or nothing during a leak check.
+type Mode = vented | pumping | sealed(Progress)
 
 pub type TestSet {
   pub readonly bench: Bench,
@@ -18,6 +19,7 @@ pub type TestSet {
   // how long the hoses have been on target, up to settling_ticks
   pub readonly leaks: Leaks,
   mode: Mode = :vented,
+  last_check: Outcome? = none,
   rested_ticks: Int = settling_ticks,
 }
   // Neither the hoses nor their target is ever outside the instrument's limits or the pump's range.
@@ -40,7 +42,20 @@ pub type TestSet {
   }
   claim every method except [tick] { @rested_ticks <= old @rested_ticks }
 
-pub type Status = vented | ramping | settling | stable
+  // While the hoses are sealed, they aren't stable, there's no report, and their target stays at
+  // the pressures that the check began with. Only time can advance a check, or finish it.
+  claim if @mode is :sealed(_) { @rested_ticks == 0 and @last_check is none }
+  claim every method {
+    if @mode is :sealed(_) { @target == old @target }
+  }
+  claim every method except [tick, start_leak_check] {
+    if @mode is :sealed(_) { @mode == old @mode }
+  }
+  claim every method except [tick] {
+    if @last_check is some(:finished(_)) { @last_check == old @last_check }
+  }
+
+pub type Status = vented | ramping | settling | stable | checking
 
 // The pressures are in counts.
 spec fn is_allowed(bench: Bench, static: Int, pitot: Int) -> Bool {
@@ -62,8 +77,12 @@ pub fn TestSet.new(bench: Bench) -> TestSet {
 }
 
 pub fn TestSet.status(self) -> Status {
-  if @mode is :vented { return :vented }
-  if @is_stable() { :stable } else if @hoses == @target { :settling } else { :ramping }
+  match @mode {
+    :vented => :vented
+    :sealed(_) => :checking
+    :pumping if @is_stable() => :stable
+    :pumping => if @hoses == @target { :settling } else { :ramping }
+  }
 }
 
 pub fn TestSet.is_stable(self) -> Bool {
@@ -96,13 +115,16 @@ fn broken_limit(bench: Bench, static: Difference, difference: Difference) -> Ref
 pub fn TestSet.aim(edit self, new_static: Difference?, new_difference: Difference?) {
   spec static_asked = (new_static else (old @target).static).units
   spec difference_asked = (new_difference else (old @target).difference()).units
-  claim succeeds == is_allowed(@bench, static_asked, static_asked + difference_asked)
+  claim succeeds
+    == (old @mode is not :sealed(_)
+      and is_allowed(@bench, static_asked, static_asked + difference_asked))
   claim if succeeds {
     @target.static.units == static_asked and @target.difference().units == difference_asked
   } else {
     self == old self
   }
 
+  if @mode is :sealed(_) { fail Refusal.checking }
   static = new_static else @target.static
   difference = new_difference else @target.difference()
   if broken_limit(@bench, static, difference) is some(limit) { fail limit }
@@ -112,8 +134,9 @@ pub fn TestSet.aim(edit self, new_static: Difference?, new_difference: Differenc
 
 // Stops wherever the hoses are.
 pub fn TestSet.hold(edit self) {
-  claim @target == old @hoses
+  claim @target == old @hoses and @mode is not :sealed(_)
 
+  @cut_check_short(:canceled)
   @steer(@hoses)
 }
 
@@ -121,7 +144,9 @@ pub fn TestSet.hold(edit self) {
 pub fn TestSet.go_to_ground(edit self) {
   claim never panics
   claim @target.static == @bench.ground and @target.pitot == @bench.ground
+  claim @mode is not :sealed(_)
 
+  @cut_check_short(:canceled)
   @steer(@bench.at_ground())
 }
 
@@ -139,7 +164,7 @@ pub fn TestSet.vent(edit self) {
 
 fn TestSet.steer(edit self, target: Hoses) {
   proved require is_allowed(@bench, target.static.units, target.pitot.units)
-  proved require @mode is not :vented or target == @target
+  proved require @mode is :pumping or target == @target
 
   if target != @target { @rested_ticks = 0 }
   @target = target
@@ -160,20 +185,101 @@ pub fn TestSet.set_leaks(edit self, static: Leak?, pitot: Leak?) {
   @leaks = leaks
 }
 
+// Seals the hoses. When the check ends, the pump brings them back to their targets.
+pub fn TestSet.start_leak_check(edit self, seconds: Length) {
+  claim succeeds == ((old self).is_stable() and old @mode is :pumping)
+  claim if succeeds { @mode == :sealed(Progress { seconds, ticks: 0 }) } else { self == old self }
+
+  if @mode is :sealed(_) { fail Refusal.checking }
+  if @status() is not :stable { fail Refusal.not_stable }
+  @rested_ticks = 0
+  @last_check = none
+  @mode = :sealed(Progress { seconds, ticks: 0 })
+}
+
+// Returns the result of the latest leak check, if that ran for its whole time.
+pub fn TestSet.leak_report(self) -> Report {
+  claim succeeds == (@last_check is some(:finished(_)))
+  claim if succeeds { @last_check == :finished(result) }
+
+  if @mode is :sealed(_) { fail Refusal.checking }
+  outcome = @last_check else fail Refusal.no_check
+  match outcome {
+    :finished(report) => report
+    :abandoned => fail Refusal.check_abandoned
+    :canceled => fail Refusal.check_canceled
+  }
+}
+
+fn TestSet.cut_check_short(edit self, outcome: Outcome) {
+  proved require outcome is not :finished(_)
+
+  if @mode is :sealed(_) {
+    @mode = :pumping
+    @last_check = outcome
+  }
+}
+
 // Moves the simulation on by one tick.
 pub fn TestSet.tick(edit self) {
   claim never panics
   claim @target == old @target
   claim ramp.is_gentle(@bench, old @hoses, @hoses)
   claim ramp.is_pumpable(@bench, @leaks, old @hoses, @hoses)
+  claim @rested_ticks <= old @rested_ticks + 1
 
   // No leak can keep the hoses from the ground.
-  claim if @target == @bench.at_ground() and old @hoses != @target {
+  claim if old @mode is :pumping and @target == @bench.at_ground() and old @hoses != @target {
     ramp.distance(@hoses, @target) < ramp.distance(old @hoses, @target)
   }
 
-  claim @rested_ticks <= old @rested_ticks + 1
+  claim if old @mode is :sealed(progress) {
+    is_next_in_check(old self, progress, self)
+  } else {
+    @mode == old @mode and @last_check == old @last_check
+  }
+
+  if @mode is :sealed(Progress { seconds, ticks }) {
+    next = drifted(@bench, @leaks, @hoses)
+    if not would_harm(@bench, @hoses, next) {
+      proof drift_is_gradual(@leaks.static, @hoses.static, next.static, @bench.ground)
+      proof drift_is_gradual(@leaks.pitot, @hoses.pitot, next.pitot, @bench.ground)
+      @hoses = next
+      if ticks + 1 < seconds * tick.per_second {
+        @mode = :sealed(Progress { seconds, ticks: ticks + 1 })
+      } else {
+        @mode = :pumping
+        @last_check = :finished(Report { seconds, start: @target, end: next })
+      }
+
+      return
+    }
+
+    @cut_check_short(:abandoned)
+  }
 
   if @hoses == @target { @rested_ticks = min(@rested_ticks + 1, settling_ticks) }
   @hoses = ramp.step(@bench, @leaks, @hoses, @target)
+}
+
+fn would_harm(bench: Bench, from: Hoses, to: Hoses) -> Bool {
+  broken_limit(bench, to.static, to.difference()) is not none or is_too_sudden(bench, from, to)
+}
+
+// A check is abandoned just when the leaks would break a limit. Otherwise they alone move the
+// hoses, and the report comes with the check's last tick.
+spec fn is_next_in_check(before: TestSet, progress: Progress, after: TestSet) -> Bool {
+  end = drifted(before.bench, before.leaks, before.hoses)
+  is_safe = is_allowed(before.bench, end.static.units, end.pitot.units)
+    and ramp.is_gentle(before.bench, before.hoses, end)
+  if not is_safe { return after.last_check == :abandoned }
+
+  after.hoses == end
+    and if progress.ticks + 1 == progress.seconds * tick.per_second {
+      after.last_check == :finished(Report { seconds: progress.seconds, start: before.target, end })
+    } else {
+      after.mode is :sealed(next)
+        and next.seconds == progress.seconds
+        and next.ticks == progress.ticks + 1
+    }
 }

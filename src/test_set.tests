@@ -33,3 +33,12 @@ test "holding or going to ground leaves an open vent open" {
   set.go_to_ground()
   expect set.status() == :vented
 }
+
+test "a leak check is abandoned if the leak is faster than the instrument allows" {
+  var set = stable_at(51_325, 1000)
+  set.set_leaks(static: 60, pitot: 60)  // 500 Pa/s, which the pump can hold
+  set.start_leak_check(10)
+  set.tick()
+  expect set.leak_report() fails Refusal.check_abandoned
+  expect set.hoses == set.target
+}
