@@ -2,10 +2,12 @@
 import ./air_table { Amount }
 import ./leak { Leak, Percent }
 import ./leak_check { Length }
+import ./units { Unit }
 
 // At most a day.
 pub type Seconds = Int where 0 <= it <= 86_400
 
+// Altitudes and airspeeds are in the connection's units.
 pub type Command =
   | read_hoses
   | read_target
@@ -16,6 +18,7 @@ pub type Command =
   | set_leaks(static: Leak?, pitot: Leak?)
   | start_leak_check(Length)
   | read_leak_report
+  | choose_units(List<Unit>)
   | wait(timeout: Seconds)
 
 pub type BadLine = unknown_command | bad_arguments(usage: Text)
@@ -32,6 +35,7 @@ table Verb | usage: Str {
   leak     | "leak static|pitot PERCENT_PER_MINUTE"
   check    | "check SECONDS"
   report   | "report"
+  units    | "units [ft|m] [kt|km/h|mph] [Pa|hPa|inHg]"
   wait     | "wait SECONDS"
 }
 
@@ -56,12 +60,19 @@ fn with_arguments(verb: Verb, arguments: [Str]) -> Command? {
     (:leak, ["pitot", size]) => :set_leaks(none, try read_leak(size))
     (:check, [seconds]) => :start_leak_check(try Length.of(try seconds.to_int()))
     (:report, []) => :read_leak_report
+    (:units, _) => :choose_units(try read_units(arguments))
     (:wait, [timeout]) => :wait(try Seconds.of(try timeout.to_int()))
     else => none
   }
 }
 
 fn read_leak(word: Str) -> Leak? { Leak.of(try Percent.read(word)) }
+
+fn read_units(labels: [Str]) -> List<Unit>? {
+  var chosen = List<Unit>()
+  for label in labels { chosen.push(try Unit.from_label(label)) }
+  chosen
+}
 
 expect parse("GoTo -500 120.25") == :aim(-500, 120.25)
 expect parse("airspeed 80") == :aim(none, 80)

@@ -268,6 +268,39 @@ test "of several leak checks that are asked for at once, one runs" with scenario
   })
 }
 
+test "each connection types and reads in its own units" with scenarios {
+  with_server(() => {
+    expect ask("a", "units m KM/H hpa") == "ok altitude=m airspeed=km/h pressure=hPa"
+    expect ask("a", "units ft furlongs").starts_with("error usage")
+    expect ask("b", "units") == "ok altitude=ft airspeed=kt pressure=Pa"
+    fly_to("3048 463")
+    expect ask("a", "read")
+      == "ok state=stable altitude=3048.0m airspeed=463.0km/h "
+        + "static=696.816hPa pitot=801.798hPa difference=104.982hPa"
+    expect ask("b", "read").starts_with("ok state=stable altitude=10000.0ft airspeed=250.0kt")
+
+    // The bench's own static leak is 26 counts a tick here, or 15.6 Pa/min, at 2.7469 Pa a foot.
+    expect ask("a", "check 10") == "ok" and ask("a", "wait 20").starts_with("ok")
+    expect ask("a", "report").starts_with("ok seconds=10 altitude=-1.7m/min")
+    expect ask("b", "report").starts_with("ok seconds=10 altitude=-5.7ft/min")
+  })
+}
+
+test "changing units never moves a target by a count" with scenarios {
+  with_server(() => {
+    expect ask("a", "goto 12345.678 123.456") == "ok"
+    before = ask("a", "target")
+    for label in ["m", "km/h", "inHg", "mph", "hPa", "ft", "kt", "Pa"] {
+      expect ask("a", "units {label}").starts_with("ok") and ask("a", "target").starts_with("ok")
+      expect ask("b", "target") == before
+    }
+
+    // Setting the airspeed alone doesn't take the altitude through the new units either.
+    expect ask("a", "units m").starts_with("ok") and ask("a", "airspeed 100") == "ok"
+    expect field(ask("b", "target"), "static") == field(before, "static")
+  })
+}
+
 test "case, spaces and blank lines don't matter" with scenarios {
   with_server(() => { expect ask("a", "\n \r\n  READ \r") == ask("a", "read") })
 }

@@ -5,6 +5,7 @@ import ./figures { Figures }
 import ./leak_check { Report }
 import ./refusal { Refusal }
 import ./test_set { TestSet }
+import ./units { Unit, Units }
 
 pub const ok = "ok"
 
@@ -19,31 +20,34 @@ pub fn refused(reason: Refusal) -> Text {
   "error {reason.name.replace("_", "-")} {reason.explanation}"
 }
 
-pub fn reading(set: TestSet, air: AirTable) -> Text {
-  "ok state={set.status().name} {describe(Figures.of(set.hoses, air))}"
+pub fn reading(set: TestSet, air: AirTable, units: Units) -> Text {
+  "ok state={set.status().name} {describe(Figures.of(set.hoses, air), units)}"
 }
 
-pub fn target(set: TestSet, air: AirTable) -> Text { "ok {describe(Figures.of(set.target, air))}" }
+pub fn target(set: TestSet, air: AirTable, units: Units) -> Text {
+  "ok {describe(Figures.of(set.target, air), units)}"
+}
 
 // Gives each figure's change per minute, over the whole check.
-pub fn leak_report(report: Report, air: AirTable) -> Text {
+pub fn leak_report(report: Report, air: AirTable, units: Units) -> Text {
   rates = Figures.of(report.start, air).rates_to(Figures.of(report.end, air), report.seconds)
-  "ok seconds={report.seconds} {describe(rates, suffix: "/min")}"
+  "ok seconds={report.seconds} {describe(rates, units, suffix: "/min")}"
 }
 
-fn describe(figures: Figures, suffix: Str = "") -> Text {
+pub fn chosen_units(units: Units) -> Text {
+  "ok altitude={units.altitude.label} airspeed={units.airspeed.label} pressure={units.pressure.label}"
+}
+
+fn describe(figures: Figures, units: Units, suffix: Str = "") -> Text {
   [
-    "altitude={amount(figures.altitude, "ft{suffix}")}",
-    "airspeed={amount(figures.airspeed, "kt{suffix}")}",
-    "static={figures.static}Pa{suffix}",
-    "pitot={figures.pitot}Pa{suffix}",
-    "difference={figures.difference}Pa{suffix}",
+    "altitude={amount(figures.altitude, units.altitude, suffix)}",
+    "airspeed={amount(figures.airspeed, units.airspeed, suffix)}",
+    "static={units.pressure.show_pressure(figures.static)}{suffix}",
+    "pitot={units.pressure.show_pressure(figures.pitot)}{suffix}",
+    "difference={units.pressure.show_pressure(figures.difference)}{suffix}",
   ].join(" ")
 }
 
-type Tenths = Decimal(1)
-
-fn amount(value: Amount?, unit: Str) -> Text {
-  known = value else return "off-table"
-  "{Tenths.from_decimal(known, :half_even) else panic("rounding makes it smaller")}{unit}"
+fn amount(value: Amount?, unit: Unit, suffix: Str) -> Text {
+  if value is some(known) { "{unit.show_amount(known)}{suffix}" } else { "off-table" }
 }

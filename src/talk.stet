@@ -10,6 +10,7 @@ import ./pressure { Difference }
 import ./refusal { Refusal }
 import ./reply
 import ./test_set { TestSet }
+import ./units { Unit, Units }
 
 const max_line_size = 1024
 
@@ -22,6 +23,7 @@ pub const options: listener.Options = listener.Options {
 }
 
 pub fn handle_connection(edit connection: listener.Connection, air: AirTable) {
+  var units = Units.new()
   loop {
     connection.mark_idle()  // A shutdown doesn't wait for a connection that is between requests.
     line = connection.read_line(max_line_size).utf8_lossy()
@@ -33,18 +35,31 @@ pub fn handle_connection(edit connection: listener.Connection, air: AirTable) {
       continue
     }
 
-    answer = run(edit connection, request, air) catch Refusal(reason) { reply.refused(reason) }
+    answer = run(edit connection, edit units, request, air) catch Refusal(reason) {
+      reply.refused(reason)
+    }
+
     connection.send("{answer}\n")
   }
 }
 
-fn run(edit connection: listener.Connection, request: Command, air: AirTable) -> Text {
+fn run(
+  edit connection: listener.Connection,
+  edit units: Units,
+  request: Command,
+  air: AirTable,
+) -> Text {
+  // Changing the units, or looking at anything in them, never touches the test set.
+  claim if request is :choose_units(_) | :read_target | :read_hoses | :read_leak_report | :wait(_) {
+    shared_state.change never called
+  }
+
   match request {
-    :read_hoses => reply.reading(live.snapshot(), air)
-    :read_target => reply.target(live.snapshot(), air)
+    :read_hoses => reply.reading(live.snapshot(), air, units)
+    :read_target => reply.target(live.snapshot(), air, units)
     :aim(altitude, airspeed) => {
-      static = pressure_for(air.altitude, altitude)
-      difference = pressure_for(air.airspeed, airspeed)
+      static = pressure_for(air.altitude, units.altitude, altitude)
+      difference = pressure_for(air.airspeed, units.airspeed, airspeed)
       change(set => set.aim(static, difference))
     }
     :hold => change(set => set.hold())
@@ -52,9 +67,13 @@ fn run(edit connection: listener.Connection, request: Command, air: AirTable) ->
     :vent => change(set => set.vent())
     :set_leaks(static, pitot) => change(set => set.set_leaks(static, pitot))
     :start_leak_check(seconds) => change(set => set.start_leak_check(seconds))
-    :read_leak_report => reply.leak_report(live.snapshot().leak_report(), air)
+    :read_leak_report => reply.leak_report(live.snapshot().leak_report(), air, units)
+    :choose_units(chosen) => {
+      for unit in chosen { units.choose(unit) }
+      reply.chosen_units(units)
+    }
     :wait(timeout) => {
-      reply.reading(wait_until_stable(edit connection, Duration.from_seconds(timeout)), air)
+      reply.reading(wait_until_stable(edit connection, Duration.from_seconds(timeout)), air, units)
     }
   }
 }
@@ -83,8 +102,9 @@ fn wait_until_stable(edit connection: listener.Connection, timeout: Duration) ->
   }
 }
 
-fn pressure_for(scale: Scale, amount: Amount?) -> Difference? {
-  scale.pressure_for(try amount) else fail Refusal.off_table
+fn pressure_for(scale: Scale, unit: Unit, typed: Amount?) -> Difference? {
+  amount = unit.to_table_amount(try typed) else fail Refusal.off_table
+  scale.pressure_for(amount) else fail Refusal.off_table
 }
 
 // The listener calls this whenever a connection ends, unless handle_connection returned normally.
