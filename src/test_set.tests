@@ -42,3 +42,61 @@ test "a leak check is abandoned if the leak is faster than the instrument allows
   expect set.leak_report() fails Refusal.check_abandoned
   expect set.hoses == set.target
 }
+
+type SomeStatic = Pressure where 10_000 <= it <= 107_000
+type SomeDifference = Difference where -300 <= it <= 37_000
+type PumpRate = Pressure where 100 <= it <= 2000
+
+type Action =
+  | aim(SomeStatic?, SomeDifference?)
+  | set_leaks(Leak?, Leak?)
+  | check(u8)
+  | hold
+  | go_to_ground
+  | vent
+  | pass_ticks(u8)
+  | wait_a_minute
+
+fn TestSet.attempt(edit self, action: Action) {
+  match action {
+    :aim(static, difference) => @aim(static, difference)
+    :set_leaks(static, pitot) => @set_leaks(static, pitot)
+    :check(seconds) => @start_leak_check(Int(seconds) + 1)
+    :hold => @hold()
+    :go_to_ground => @go_to_ground()
+    :vent => @vent()
+    :pass_ticks(ticks) => @watch(Int(ticks))
+    :wait_a_minute => @watch(600)
+  }
+}
+
+// Lets time pass, and checks the example instrument's limits by their numbers.
+fn TestSet.watch(edit self, ticks: Int) {
+  for _ in 0..ticks {
+    before = @hoses
+    @tick()
+    expect -200 <= @hoses.pitot - @hoses.static <= 36_000 and 11_000 <= @hoses.static <= 106_000
+    expect (@hoses.static - before.static).abs() <= 40
+    expect ((@hoses.pitot - before.pitot) - (@hoses.static - before.static)).abs() <= 25
+  }
+}
+
+test "after any session the instrument is unharmed, and the ground is reached in good time" (
+  static_rate: PumpRate,
+  pitot_rate: PumpRate,
+  actions: List<Action>,
+) {
+  var bench = example_bench()
+  bench.pump.static_rate = static_rate
+  bench.pump.pitot_rate = pitot_rate
+  var set = TestSet.new(bench)
+  for action in actions {
+    set.attempt(action) catch Refusal(_) {}
+  }
+
+  // No hose can be more than 98,325 Pa from the ground, and no limit is under 100 Pa/s.
+  set.go_to_ground()
+  set.watch(9840)
+  expect set.hoses == Hoses { static: 101_325, pitot: 101_325 }
+  set.vent()
+}

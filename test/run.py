@@ -1,0 +1,91 @@
+#!/usr/bin/env python3
+"""Checks what a simulation can't: real sockets, real time, many clients and a huge table."""
+import json
+import os
+import socket
+import subprocess
+import time
+
+PORT = int(os.environ["PORT"])
+BENCH = {
+    "ground_pa": 100_000,
+    "vent_window_pa": 50,
+    "pump": {"min_pa": 0, "max_pa": 200_000, "static_pa_per_s": 50_000, "pitot_pa_per_s": 5000},
+    "instrument": {
+        "min_static_pa": 10_000,
+        "max_static_pa": 110_000,
+        "min_difference_pa": -100,
+        "max_difference_pa": 5000,
+        "static_pa_per_s": 20_000,
+        "difference_pa_per_s": 20_000,
+    },
+}
+
+
+class Client:
+    def __init__(self):
+        self.socket = socket.create_connection(("127.0.0.1", PORT), timeout=30)
+        self.lines = self.socket.makefile()
+
+    def send(self, line):
+        self.socket.sendall(f"{line}\n".encode())
+
+    def expect(self, start):
+        answer = self.lines.readline()
+        assert answer.startswith(start), f"expected {start!r}, but got {answer!r}"
+        return answer
+
+    def ask(self, line, start="ok"):
+        self.send(line)
+        return self.expect(start)
+
+
+def write_files():
+    with open("bench.json", "w") as file:
+        json.dump(BENCH, file)
+    with open("table.csv", "w") as file:
+        file.write("quantity,value,pascals\nairspeed,0,0\nairspeed,200,4000\n")
+        file.writelines(f"altitude,{n / 10},{(1_000_000 - n * 2) / 10}\n" for n in range(400_000))
+
+
+def run_session():
+    pilot = Client()
+    waiters = [Client() for _ in range(200)]
+    began = time.monotonic()
+    pilot.ask("goto 5000 100")
+    for waiter in waiters:
+        waiter.send("wait 20")
+        waiter.socket.shutdown(socket.SHUT_WR)
+    for waiter in waiters:
+        waiter.expect("ok state=stable altitude=5000.0ft airspeed=100.0kt static=90000.000Pa")
+
+    # The pitot pump needs 1.6 s, less the part of a tick that had passed, and settling takes 2 s.
+    assert time.monotonic() - began >= 3.5
+
+    pilot.ask("vent", "error not-near-ground")
+    pilot.ask("leak pitot 6")
+    pilot.ask("check 1")
+    pilot.ask("wait 20")
+    pilot.ask("report", "ok seconds=1 altitude=0.0ft/min airspeed=24.0kt/min")
+
+    pilot.ask("ground")
+    for _ in range(20):
+        pilot.send("\n".join(["read"] * 500))
+        for _ in range(500):
+            difference = pilot.expect("ok").split("difference=")[1].removesuffix("Pa\n")
+            assert 0 <= float(difference) <= 2000
+    pilot.ask("wait 20")
+    pilot.ask("vent")
+    pilot.ask("read", "ok state=vented altitude=0.0ft airspeed=0.0kt")
+
+
+write_files()
+arguments = ["--listen", f"127.0.0.1:{PORT}", "--bench", "bench.json", "--table", "table.csv"]
+server = subprocess.Popen([os.environ["PROGRAM"], *arguments], stdout=subprocess.PIPE, text=True)
+try:
+    assert server.stdout.readline().startswith("listening on")
+    run_session()
+    server.terminate()
+    assert server.wait(10) == 0
+finally:
+    server.kill()
