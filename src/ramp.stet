@@ -14,7 +14,7 @@ spec fn is_between(from: Pascals, at: Pascals, to: Pascals) -> Bool {
 
 // Whether nothing has overshot or gone the wrong way, and neither the static pressure nor the
 // difference has arrived ahead of the other.
-spec fn is_on_the_way(from: Hoses, at: Hoses, to: Hoses) -> Bool {
+pub spec fn is_on_the_way(from: Hoses, at: Hoses, to: Hoses) -> Bool {
   static_arrived = from.static != to.static and at.static == to.static
   difference_arrived = from.difference() != to.difference() and at.difference() == to.difference()
   is_between(from.static, at.static, to.static)

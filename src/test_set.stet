@@ -16,11 +16,10 @@ pub type TestSet {
   pub readonly bench: Bench,
   pub readonly hoses: Hoses,
   pub readonly target: Hoses,
-  // how long the hoses have been on target, up to settling_ticks
   pub readonly leaks: Leaks,
   mode: Mode = :vented,
   last_check: Outcome? = none,
-  rested_ticks: Int = settling_ticks,
+  rested_ticks: Int = settling_ticks,  // how long the hoses have been on target, up to that limit
 }
   // Neither the hoses nor their target is ever outside the instrument's limits or the pump's range.
   claim is_allowed(@bench, @hoses.static.units, @hoses.pitot.units)
@@ -77,6 +76,9 @@ pub fn TestSet.new(bench: Bench) -> TestSet {
 }
 
 pub fn TestSet.status(self) -> Status {
+  claim (result is :stable) == (@is_stable() and @mode is :pumping)
+  claim (result is :vented) == (@mode is :vented)
+
   match @mode {
     :vented => :vented
     :sealed(_) => :checking
@@ -226,6 +228,7 @@ pub fn TestSet.tick(edit self) {
   claim @target == old @target
   claim ramp.is_gentle(@bench, old @hoses, @hoses)
   claim ramp.is_pumpable(@bench, @leaks, old @hoses, @hoses)
+  claim if old @mode is :pumping { ramp.is_on_the_way(old @hoses, @hoses, @target) }
   claim @rested_ticks <= old @rested_ticks + 1
 
   // No leak can keep the hoses from the ground.
