@@ -14,3 +14,15 @@ SPEC.md is a brief, so these were decided here. The owner may want them otherwis
 5. A reading is only called stable once both hoses have rested on their targets.
 6. I can always bring the hoses back to ground pressure, whatever leaks and whatever else is going on.
 7. A leak check reports what the hoses did with the pump off for the whole time that I asked for, or else says that it was cut short.
+
+## Other rules
+- A target command closes the vent, even if it asks for ground pressure. `hold` and `ground` leave an open vent open.
+- `vent` evens out what's left within the vent window at once. That step isn't a ramp, and has no rate limit.
+- A ramp or a leak check carries on when its client disconnects. Nothing is saved, so a restart begins vented.
+- A `wait` ends at the first stable readings, even if another client has changed the target since it began.
+- Asking for the present target again doesn't restart the settling time.
+- A leak is rounded to a whole count in each tick, so a leak check resolves 0.6 Pa/min.
+- If the machine stalls, the simulation makes up the ticks that it missed, so that it keeps real time.
+- Numbers have at most three decimal places. One in other units is rounded to 0.001 ft or kt before the table is read.
+- Pressures and rates in the files go up to 1,000,000, and a rate is at least 1 Pa/s. A wait or a check lasts a day at most, and a leak is at most 60,000% a minute, which empties a hose in one tick.
+- A connection is closed after an hour without a command, or a line of over 1024 bytes. A shutdown closes a waiting client's connection without an answer.
