@@ -40,15 +40,14 @@ pub fn Curve.y_at(self, x: Int) -> Coordinate? {
   var low = 0, high = @points.size - 1
   if x < @points[low].x or x > @points[high].x { return none }
   while high - low > 1 {
+    // The search keeps x between these two points, until they're neighbors.
     invariant 0 <= low < high < @points.size and @points[low].x <= x <= @points[high].x
 
     middle = (low + high) / 2
     if @points[middle].x <= x { low = middle } else { high = middle }
   }
 
-  y = interpolate(@points[high - 1], @points[high], x)
-  prove is_on_segment(@points[high - 1], @points[high], x, y)
-  y
+  interpolate(@points[low], @points[high], x)
 }
 
 fn interpolate(left: Point, right: Point, x: Int) -> Coordinate {

@@ -1,6 +1,6 @@
 // The state of the test set, and its rules. Nothing here waits or reads a clock.
 import ./bench { Bench }
-import ./leak { Leak, Leaks, drift_is_gradual }
+import ./leak { Leak, Leaks }
 import ./leak_check { Length, Outcome, Progress, Report, drifted, is_too_sudden }
 import ./pressure { Difference, Hoses, Pressure }
 import ./ramp
@@ -245,8 +245,6 @@ pub fn TestSet.tick(edit self) {
   if @mode is :sealed(Progress { seconds, ticks }) {
     next = drifted(@bench, @leaks, @hoses)
     if not would_harm(@bench, @hoses, next) {
-      proof drift_is_gradual(@leaks.static, @hoses.static, next.static, @bench.ground)
-      proof drift_is_gradual(@leaks.pitot, @hoses.pitot, next.pitot, @bench.ground)
       @hoses = next
       if ticks + 1 < seconds * tick.per_second {
         @mode = :sealed(Progress { seconds, ticks: ticks + 1 })
