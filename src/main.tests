@@ -162,6 +162,17 @@ test "a flight ends with a ramp to the ground, and then the vent" with scenarios
   })
 }
 
+test "a target closes the vent, even at ground pressure" with scenarios {
+  with_server(() => {
+    expect ask("a", each("goto 0 0", "altitude 0", "airspeed 0")) == "ok"
+    expect field(ask("a", "read"), "state") == "stable"
+
+    // Nothing opens it again but `vent`.
+    expect ask("a", "ground") == "ok" and ask("a", "hold") == "ok"
+    expect field(ask("a", "read"), "state") == "stable"
+  })
+}
+
 test "hold stops a ramp where it is" with scenarios {
   with_server(() => {
     expect ask("a", "goto 10000 250") == "ok"
@@ -225,6 +236,23 @@ test "a leak check reports the drift per minute, and then regains the target" wi
     expect report.starts_with("ok seconds=30 altitude=-114.9ft/min airspeed=-3.7kt/min")
     expect 315.6 < number(report, "static") < 315.7 and field(report, "pitot") == "0.000Pa/min"
     expect number(report, "difference") == -number(report, "static")
+  })
+}
+
+test "a report and the leaks outlast new targets, a landing and the vent" with scenarios {
+  with_server(() => {
+    expect ask("a", "leak static 2") == "ok" and ask("a", "leak pitot 1") == "ok"
+    fly_to("1000 100")
+    expect ask("a", "check 5") == "ok" and ask("a", "wait 10").starts_with("ok")
+    report = ask("a", "report")
+    expect report.starts_with("ok seconds=5")
+    for line in ["goto 500 50", "hold", "ground", "wait 60", "vent", "goto 1000 100", "wait 60"] {
+      expect ask("a", line).starts_with("ok") and ask("b", "report") == report
+    }
+
+    // The same check gives the same figures, so the leaks are as they were set.
+    expect ask("a", "check 5") == "ok" and ask("a", "wait 10").starts_with("ok")
+    expect ask("a", "report") == report
   })
 }
 

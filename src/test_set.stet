@@ -27,11 +27,21 @@ pub type TestSet {
   claim ramp.can_hold(@bench, @leaks, @hoses)
   claim every method { @bench == old @bench }
   claim every method except [tick, vent] { @hoses == old @hoses }
+  claim every method except [set_leaks] { @leaks == old @leaks }
+  claim every method except [aim, hold, go_to_ground, vent, steer] { @target == old @target }
 
   // The vent is only open at ground pressure, and only opens when both hoses are near it.
   claim if @mode is :vented { @hoses == @bench.at_ground() and @target == @hoses }
   claim every method {
     if @mode is :vented { is_near_ground(@bench, old @hoses) }
+  }
+
+  // Nothing but `vent` opens it, and nothing but a new target closes it.
+  claim every method except [vent] {
+    if @mode is :vented { old @mode is :vented }
+  }
+  claim every method except [aim] {
+    if old @mode is :vented { @mode is :vented }
   }
 
   // Rest only counts on target, and starts again whenever the hoses or their target move.
@@ -40,6 +50,11 @@ pub type TestSet {
     @rested_ticks == 0 or (@hoses == old @hoses and @target == old @target)
   }
   claim every method except [tick] { @rested_ticks <= old @rested_ticks }
+
+  // Nothing else starts it again, apart from a leak check.
+  claim every method except [start_leak_check] {
+    if @hoses == old @hoses and @target == old @target { @rested_ticks >= old @rested_ticks }
+  }
 
   // While the hoses are sealed, they aren't stable, there's no report, and their target stays at
   // the pressures that the check began with. Only time can advance a check, or finish it.
@@ -52,6 +67,14 @@ pub type TestSet {
   }
   claim every method except [tick] {
     if @last_check is some(:finished(_)) { @last_check == old @last_check }
+  }
+
+  // Only these can stop a check, and its outcome is kept until the next one begins.
+  claim every method except [tick, hold, go_to_ground, vent, cut_check_short] {
+    if old @mode is :sealed(_) { @mode == old @mode }
+  }
+  claim every method except [start_leak_check] {
+    if old @mode is not :sealed(_) { @last_check == old @last_check }
   }
 
 pub type Status = vented | ramping | settling | stable | checking
@@ -72,12 +95,17 @@ spec fn is_near_ground(bench: Bench, hoses: Hoses) -> Bool {
 }
 
 pub fn TestSet.new(bench: Bench) -> TestSet {
+  claim result.bench == bench and result.leaks == bench.first_leaks
+  claim result.mode is :vented and result.last_check is none and result.is_stable()
+
   TestSet { bench, hoses: bench.at_ground(), target: bench.at_ground(), leaks: bench.first_leaks }
 }
 
 pub fn TestSet.status(self) -> Status {
   claim (result is :stable) == (@is_stable() and @mode is :pumping)
   claim (result is :vented) == (@mode is :vented)
+  claim (result is :checking) == (@mode is :sealed(_))
+  claim (result is :ramping) == (@mode is :pumping and @hoses != @target)
 
   match @mode {
     :vented => :vented
@@ -126,6 +154,8 @@ pub fn TestSet.aim(edit self, new_static: Difference?, new_difference: Differenc
     self == old self
   }
 
+  claim if succeeds { @mode is :pumping }
+
   if @mode is :sealed(_) { fail Refusal.checking }
   static = new_static else @target.static
   difference = new_difference else @target.difference()
@@ -137,6 +167,7 @@ pub fn TestSet.aim(edit self, new_static: Difference?, new_difference: Differenc
 // Stops wherever the hoses are.
 pub fn TestSet.hold(edit self) {
   claim @target == old @hoses and @mode is not :sealed(_)
+  claim if old @mode is :sealed(_) { @last_check == :canceled }
 
   @cut_check_short(:canceled)
   @steer(@hoses)
@@ -147,6 +178,7 @@ pub fn TestSet.go_to_ground(edit self) {
   claim never panics
   claim @target.static == @bench.ground and @target.pitot == @bench.ground
   claim @mode is not :sealed(_)
+  claim if old @mode is :sealed(_) { @last_check == :canceled }
 
   @cut_check_short(:canceled)
   @steer(@bench.at_ground())
@@ -156,6 +188,7 @@ pub fn TestSet.go_to_ground(edit self) {
 pub fn TestSet.vent(edit self) {
   claim succeeds == is_near_ground(@bench, old @hoses)
   claim if succeeds { @mode is :vented } else { self == old self }
+  claim if succeeds and old @mode is :sealed(_) { @last_check == :canceled }
 
   furthest = max((@hoses.static - @bench.ground).abs(), (@hoses.pitot - @bench.ground).abs())
   if furthest > @bench.vent_window { fail Refusal.not_near_ground }
@@ -181,6 +214,7 @@ pub fn TestSet.set_leaks(edit self, static: Leak?, pitot: Leak?) {
 
   claim succeeds == ramp.can_hold(@bench, asked, @hoses)
   claim @leaks == if succeeds { asked } else { old @leaks }
+  claim if fails { self == old self }
 
   leaks = Leaks { static: static else @leaks.static, pitot: pitot else @leaks.pitot }
   if not ramp.can_hold(@bench, leaks, @hoses) { fail Refusal.leak_too_large }
@@ -203,6 +237,8 @@ pub fn TestSet.start_leak_check(edit self, seconds: Length) {
 pub fn TestSet.leak_report(self) -> Report {
   claim succeeds == (@last_check is some(:finished(_)))
   claim if succeeds { @last_check == :finished(result) }
+  claim if @last_check == :abandoned { fails Refusal.check_abandoned }
+  claim if @last_check == :canceled { fails Refusal.check_canceled }
 
   if @mode is :sealed(_) { fail Refusal.checking }
   outcome = @last_check else fail Refusal.no_check
@@ -230,6 +266,11 @@ pub fn TestSet.tick(edit self) {
   claim ramp.is_pumpable(@bench, @leaks, old @hoses, @hoses)
   claim if old @mode is :pumping { ramp.is_on_the_way(old @hoses, @hoses, @target) }
   claim @rested_ticks <= old @rested_ticks + 1
+
+  // Outside a leak check, every tick on target counts toward stable readings.
+  claim if old @mode is not :sealed(_) and old @hoses == @target {
+    @is_stable() or @rested_ticks == old @rested_ticks + 1
+  }
 
   // No leak can keep the hoses from the ground.
   claim if old @mode is :pumping and @target == @bench.at_ground() and old @hoses != @target {
