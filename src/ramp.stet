@@ -46,6 +46,40 @@ pub spec fn is_within_reach(bench: Bench, leaks: Leaks, hoses: Hoses) -> Bool {
     and keeps_to(drift(leaks.pitot, hoses.pitot, bench.ground).abs() + 2, bench.pump.pitot_rate)
 }
 
+// Whether a change of this many counts can be spread over so many ticks, and keep to the rate.
+spec fn fits_in(counts: Int, ticks: Int, rate: Rate) -> Bool {
+  counts.abs() <= ticks * (rate.units / tick.per_second)
+}
+
+// Whether all four rates would let the hoses arrive in so many ticks, at the leaks' present drift.
+spec fn could_arrive(bench: Bench, leaks: Leaks, from: Hoses, to: Hoses, ticks: Int) -> Bool {
+  static_left = to.static.units - from.static.units
+  pitot_left = to.pitot.units - from.pitot.units
+  static_leaked = ticks * drift(leaks.static, from.static, bench.ground)
+  pitot_leaked = ticks * drift(leaks.pitot, from.pitot, bench.ground)
+  fits_in(static_left, ticks, bench.instrument.static_rate)
+    and fits_in(pitot_left - static_left, ticks, bench.instrument.difference_rate)
+    and fits_in(static_left - static_leaked, ticks, bench.pump.static_rate)
+    and fits_in(pitot_left - pitot_leaked, ticks, bench.pump.pitot_rate)
+}
+
+// Whether the static pressure and the difference have each gone one tick's share of the way, or
+// further. A share is rounded down to a whole count.
+spec fn has_gone_share(from: Hoses, at: Hoses, to: Hoses, ticks: Int) -> Bool {
+  (at.static - from.static).units.abs() >= (to.static - from.static).units.abs() / ticks
+    and (at.difference() - from.difference()).units.abs()
+      >= (to.difference() - from.difference()).units.abs() / ticks
+}
+
+// Whether this tick keeps up with every steady ramp that the limits allow.
+pub spec fn is_full_speed(bench: Bench, leaks: Leaks, from: Hoses, at: Hoses, to: Hoses) -> Bool {
+  every ticks: Int {
+    if ticks >= 1 and could_arrive(bench, leaks, from, to, ticks) {
+      has_gone_share(from, at, to, ticks)
+    }
+  }
+}
+
 // How many counts the static pressure and the difference have left to go.
 pub spec fn distance(from: Hoses, to: Hoses) -> Int {
   (to.static.units - from.static.units).abs()
@@ -72,6 +106,7 @@ pub fn step(bench: Bench, leaks: Leaks, from: Hoses, to: Hoses) -> Hoses {
   }
 
   claim is_on_the_way(from, result, to)
+  claim is_full_speed(bench, leaks, from, result, to)
 
   static_drift = drift(leaks.static, from.static, bench.ground)
   pitot_drift = drift(leaks.pitot, from.pitot, bench.ground)
@@ -99,6 +134,12 @@ pub fn step(bench: Bench, leaks: Leaks, from: Hoses, to: Hoses) -> Hoses {
 data Pace { static: Int, pitot: Int, difference: Int }
   where static >= 1, pitot >= 1, difference >= 1
 
+spec fn Pace.covers(self, from: Hoses, to: Hoses, ticks: Int) -> Bool {
+  (to.static - from.static).units.abs() <= ticks * @static
+    and (to.pitot - from.pitot).units.abs() <= ticks * @pitot
+    and (to.difference() - from.difference()).units.abs() <= ticks * @difference
+}
+
 // Divides the way to the target into as few equal steps as the pace allows, and takes the first.
 fn along_line(from: Hoses, to: Hoses, pace: Pace) -> Hoses {
   claim never panics
@@ -108,6 +149,10 @@ fn along_line(from: Hoses, to: Hoses, pace: Pace) -> Hoses {
   claim is_on_the_way(from, result, to)
   claim if from != to and pace.static >= 2 and pace.pitot >= 2 and pace.difference >= 2 {
     result != from
+  }
+
+  claim every n: Int {
+    if n >= 1 and pace.covers(from, to, n) { has_gone_share(from, result, to, n) }
   }
 
   static_left = (to.static - from.static).units
@@ -120,6 +165,8 @@ fn along_line(from: Hoses, to: Hoses, pace: Pace) -> Hoses {
   proof shares_fit(static_left, 0, ticks, pace.static)
   proof shares_fit(difference_left, 0, ticks, pace.difference)
   proof shares_fit(static_left, difference_left, ticks, pace.pitot)
+  proof fewer_shares_are_larger(static_left, ticks)
+  proof fewer_shares_are_larger(difference_left, ticks)
 
   // The pitot hose takes the rounding, so that the difference never moves backward by a count.
   static_step = static_left / ticks
@@ -146,4 +193,11 @@ fn ticks_for(counts: Int, counts_per_tick: Int) -> Int {
 proof fn shares_fit(a: Int, b: Int, ticks: Int, limit: Int) {
   require limit >= 1 and ticks >= 1 and ticks >= (a + b).abs().ceil_div(limit)
   claim (a / ticks + b / ticks).abs() <= limit
+}
+
+proof fn fewer_shares_are_larger(counts: Int, ticks: Int) {
+  require ticks >= 1
+  claim every more: Int {
+    if more >= ticks { (counts / ticks).abs() >= counts.abs() / more }
+  }
 }

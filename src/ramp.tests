@@ -38,6 +38,57 @@ test "a ramp takes no longer than its slowest part needs" (from: Hoses, to: Hose
   expect (F64(ticks_to_arrive(example_bench(), from, to)) - expected).abs() <= 1.0
 }
 
+test "each limit sets the pace of a fast bench too" {
+  rate: Rate = each(2500, 40_000, 400_000)
+  var bench = example_bench()
+  bench.pump.static_rate = 1_000_000
+  bench.pump.pitot_rate = 1_000_000
+  bench.instrument.static_rate = 1_000_000
+  bench.instrument.difference_rate = 1_000_000
+  match each(0..4) {
+    0 => bench.pump.static_rate = rate
+    1 => bench.pump.pitot_rate = rate
+    2 => bench.instrument.static_rate = rate
+    else => bench.instrument.difference_rate = rate
+  }
+
+  // The static pressure falls 80,000 Pa and the pitot pressure doesn't move, or the other way
+  // round.
+  ground = bench.at_ground()
+  to = if bench.pump.pitot_rate == rate {
+    Hoses { ..ground, pitot: 21_325 }
+  } else {
+    Hoses { ..ground, static: 21_325 }
+  }
+
+  expect rate * ticks_to_arrive(bench, ground, to) == 800_000
+}
+
+type SomeRate = Rate where it >= 100
+
+test "on any bench, a ramp takes as long as its tightest limit needs" (
+  rates: [SomeRate; 4],
+  from: Hoses,
+  to: Hoses,
+) {
+  var bench = example_bench()
+  bench.pump.static_rate = rates[0]
+  bench.pump.pitot_rate = rates[1]
+  bench.instrument.static_rate = rates[2]
+  bench.instrument.difference_rate = rates[3]
+  static = F64(to.static - from.static).abs()
+  pitot = F64(to.pitot - from.pitot).abs()
+  difference = F64((to.pitot - to.static) - (from.pitot - from.static)).abs()
+  seconds = max(
+    max(static / F64(rates[0]), pitot / F64(rates[1])),
+    max(static / F64(rates[2]), difference / F64(rates[3])),
+  )
+
+  // A tick moves at least 10,000 counts, of which rounding may lose two.
+  ticks = F64(ticks_to_arrive(bench, from, to))
+  expect seconds * 10.0 - 0.001 <= ticks <= seconds * 10.0 * 1.0002 + 1.0
+}
+
 test "a leak slows the way out, and speeds the way back" {
   var bench = example_bench()
   bench.pump.static_rate = 100

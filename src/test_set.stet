@@ -265,6 +265,10 @@ pub fn TestSet.tick(edit self) {
   claim ramp.is_gentle(@bench, old @hoses, @hoses)
   claim ramp.is_pumpable(@bench, @leaks, old @hoses, @hoses)
   claim if old @mode is :pumping { ramp.is_on_the_way(old @hoses, @hoses, @target) }
+  claim if old @mode is :pumping {
+    ramp.is_full_speed(@bench, @leaks, old @hoses, @hoses, @target)
+  }
+
   claim @rested_ticks <= old @rested_ticks + 1
 
   // Outside a leak check, every tick on target counts toward stable readings.
