@@ -10,6 +10,7 @@ import server/listener
 import ./air_table { AirTable }
 import ./bench { Bench }
 import ./live { Live }
+import ./simulation { Simulation }
 import ./talk
 import ./test_set { TestSet }
 
@@ -22,13 +23,18 @@ data Options {
 
 Options is cli.Cli { bench as "--bench", air_table as "--table" }
 
+// Nothing changes the test set but a command and the passing of time.
+claim never uses shared_state.change except [live.change, live.catch_up]
+claim never uses TestSet.tick except [Simulation.advance_to]
+claim never uses Simulation.advance_to except [live.catch_up]
+
 // The exit code is 2 for a bad option or file, and 1 for any other failure.
 fn main() {
   options = cli.read<Options>("air-data-test-set")
   address = options.listen
   set = TestSet.new(settings.json_file<Bench>(options.bench.path()))
   air = load_table(options.air_table)
-  with Live = shared_state.new(set) {
+  with Live = shared_state.new(Simulation.new(set, Clock.monotonic())) {
     has_listened = listener.serve(
       address.host,
       address.port,

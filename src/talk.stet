@@ -1,11 +1,10 @@
 // Handles one connection: it reads each line, runs its command, and sends the reply.
 import net
-import shared_state
 import tasks
 import server/listener
 import ./air_table { AirTable, Amount, Scale }
 import ./command { Command }
-import ./live { Live }
+import ./live
 import ./pressure { Difference }
 import ./refusal { Refusal }
 import ./reply
@@ -49,9 +48,9 @@ fn run(
   request: Command,
   air: AirTable,
 ) -> Text {
-  // Changing the units, or looking at anything in them, never touches the test set.
+  // Changing the units, or looking at anything in them, never changes the test set.
   claim if request is :choose_units(_) | :read_target | :read_hoses | :read_leak_report | :wait(_) {
-    shared_state.change never called
+    live.change never called
   }
 
   match request {
@@ -79,7 +78,7 @@ fn run(
 }
 
 fn change(action: pure fn(edit TestSet) fails Refusal) -> Text {
-  shared_state.change(Live, (set, _) => action(edit set))
+  live.change(action)
   reply.ok
 }
 

@@ -1,7 +1,8 @@
 #!/usr/bin/env python3
-"""Checks what a simulation can't: real sockets, real time, many clients and a huge table."""
+"""Checks what a simulation can't: real sockets, real time, a stall, many clients and a huge table."""
 import json
 import os
+import signal
 import socket
 import subprocess
 import time
@@ -79,12 +80,39 @@ def run_session():
     pilot.ask("read", "ok state=vented altitude=0.0ft airspeed=0.0kt")
 
 
+def run_stall(server):
+    pilot = Client()
+
+    def static():
+        return float(pilot.ask("read").split("static=")[1].split("Pa")[0])
+
+    def stall(seconds, line):
+        server.send_signal(signal.SIGSTOP)
+        time.sleep(seconds)
+        sent = time.monotonic()
+        pilot.send(line)
+        server.send_signal(signal.SIGCONT)
+        pilot.expect("ok")
+        return sent
+
+    # The pitot pump sets the pace, at 5000 Pa/s. The ramp gets none of the ticks from the first
+    # stall, and all from the second. Each bound is one tick wide, however slow the machine is.
+    pilot.ask("leak pitot 0")
+    earliest_start = stall(1, "altitude 39000")
+    latest_start = time.monotonic()
+    earliest_reading = stall(1, "target")
+    seconds = (100_000 - static()) / 5000
+    assert min(earliest_reading - latest_start - 0.1, 15.6) <= seconds
+    assert seconds <= time.monotonic() - earliest_start + 0.1
+
+
 write_files()
 arguments = ["--listen", f"127.0.0.1:{PORT}", "--bench", "bench.json", "--table", "table.csv"]
 server = subprocess.Popen([os.environ["PROGRAM"], *arguments], stdout=subprocess.PIPE, text=True)
 try:
     assert server.stdout.readline().startswith("listening on")
     run_session()
+    run_stall(server)
     server.terminate()
     assert server.wait(10) == 0
 finally:
