@@ -10,10 +10,12 @@ pub shared port Live = SharedState<Simulation>
 // Woken by each tick that leaves the readings stable.
 pub const settled = tasks.Notify.new()
 
-pub fn snapshot() -> TestSet {
+pub fn present() -> Simulation {
   catch_up()
-  shared_state.read(Live, simulation => simulation.set)
+  shared_state.read(Live, simulation => simulation)
 }
+
+pub fn snapshot() -> TestSet { present().set }
 
 pub fn change(action: pure fn(edit TestSet) fails Refusal) {
   catch_up()

@@ -187,6 +187,18 @@ test "several clients wait while another changes the target" with scenarios {
   })
 }
 
+test "no wait misses stable readings that another client ends at once" with scenarios {
+  with_server(() => {
+    expect ask("a", "altitude 100") == "ok"
+    lines = ["wait 20", "wait 60\naltitude 30000", "wait 21"]
+    answers = simulate(only: [], () => tasks.map(lines, line => ask(line, line)))
+    expect answers.all(answer => answer.starts_with("ok state=stable altitude=100.0ft"))
+
+    // A wait that begins afterward isn't given those old readings.
+    expect ask("a", "wait 20").starts_with("error timeout")
+  })
+}
+
 test "commands that follow a wait are held until it ends" with scenarios {
   with_server(() => {
     expect ask("a", "altitude 100\nwait 60\naltitude 200") == "ok"

@@ -87,17 +87,20 @@ fn wait_until_stable(edit connection: listener.Connection, timeout: Duration) ->
   claim if succeeds { result.is_stable() }
 
   deadline = Clock.monotonic() + timeout
+  began = live.present()
   connection.flush()
+  if began.set.is_stable() { return began.set }
   loop {
-    set = live.snapshot()
-    if set.is_stable() { return set }
+    if live.present().stable_since(began.ticks) is some(set) { return set }
     time_left = deadline - Clock.monotonic()
     if time_left <= 0s { fail Refusal.timeout }
 
     // A shutdown doesn't interrupt a wait, so each one is short. A client that has closed its
     // sending side may still want its answer, so that doesn't end the loop.
     if listener.is_draining() { fail listener.EndReason.draining }
-    _ = connection.wait_for(live.settled, min(time_left, 500ms), () => live.snapshot().is_stable())
+    _ = connection.wait_for(live.settled, min(time_left, 500ms), () => {
+      live.present().stable_since(began.ticks) is not none
+    })
   }
 }
 

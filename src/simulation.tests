@@ -1,0 +1,23 @@
+import ./examples { example_bench }
+
+test "ticks keep to the time since the start, however unevenly they're run" (gaps_ms: List<u16>) {
+  started = Clock.monotonic()
+  var simulation = Simulation.new(TestSet.new(example_bench()), started), elapsed_ms = 0
+  simulation.set.aim(21_325, 0)  // This is 2000 ticks of 40 Pa.
+  for gap_ms in gaps_ms {
+    elapsed_ms += gap_ms
+    now = started + Duration.from_ms(elapsed_ms)
+    simulation.advance_to(now)
+    expect simulation.set.hoses.static.units == 101_325_000 - 40_000 * min(elapsed_ms / 100, 2000)
+    expect now < simulation.next_tick_at() <= now + 100ms
+  }
+}
+
+test "stable readings are only kept for the waits that began before them" {
+  started = Clock.monotonic()
+  var simulation = Simulation.new(TestSet.new(example_bench()), started)
+  simulation.advance_to(started + 1s)
+  stable = copy simulation.set
+  simulation.set.aim(21_325, 0)
+  expect simulation.stable_since(9) == stable and simulation.stable_since(10) is none
+}
