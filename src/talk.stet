@@ -53,6 +53,36 @@ fn run(
     live.change never called
   }
 
+  // A command makes at most one change, and only the one that it names. Venting aims at the ground.
+  claim live.change.calls.size <= 1
+  claim before TestSet.aim(_, static, difference) {
+    request is :aim(altitude, airspeed)
+      and (static is none) == (altitude is none)
+      and (difference is none) == (airspeed is none)
+  }
+
+  claim before TestSet.hold(_) { request is :hold }
+  claim before TestSet.go_to_ground(_) { request is :go_to_ground | :vent }
+  claim before TestSet.vent(_) { request is :vent }
+  claim before TestSet.set_leaks(_, static, pitot) { request == :set_leaks(static, pitot) }
+  claim before TestSet.start_leak_check(_, seconds) { request == :start_leak_check(seconds) }
+  claim never uses TestSet.new
+
+  // Nothing stands between a client and the way down.
+  claim if request is :go_to_ground { succeeds and TestSet.go_to_ground called }
+
+  // A change is only answered with `ok` once the test set has accepted it.
+  claim if succeeds {
+    match request {
+      :aim(_, _) => TestSet.aim returned _
+      :hold => TestSet.hold called
+      :vent => TestSet.vent returned _
+      :set_leaks(_, _) => TestSet.set_leaks returned _
+      :start_leak_check(_) => TestSet.start_leak_check returned _
+      else => true
+    }
+  }
+
   match request {
     :read_hoses => reply.reading(live.snapshot(), air, units)
     :read_target => reply.target(live.snapshot(), air, units)
