@@ -13,6 +13,9 @@ pub data Figures {
 }
 
 pub fn Figures.of(hoses: Hoses, air: AirTable) -> Figures {
+  claim result.static == hoses.static and result.pitot == hoses.pitot
+  claim result.difference == hoses.pitot - hoses.static
+
   Figures {
     altitude: air.altitude.amount_at(hoses.static),
     airspeed: air.airspeed.amount_at(hoses.difference()),
@@ -22,8 +25,28 @@ pub fn Figures.of(hoses: Hoses, air: AirTable) -> Figures {
   }
 }
 
+// Whether this is the nearest thousandth to the change per minute. The figures are in thousandths.
+spec fn is_rate(rate: Int, start: Int, end: Int, seconds: Int) -> Bool {
+  2 * (rate * seconds - (end - start) * 60).abs() <= seconds
+}
+
+// An altitude or an airspeed has a rate just when it's on the table at both ends.
+spec fn is_amount_rate(rate: Amount?, start: Amount?, end: Amount?, seconds: Int) -> Bool {
+  if start is some(from) and end is some(to) {
+    rate is some(known) and is_rate(known.units, from.units, to.units, seconds)
+  } else {
+    rate is none
+  }
+}
+
 // Returns how much each figure changes in a minute, if it reaches `end` in that many seconds.
 pub fn Figures.rates_to(self, end: Figures, seconds: Length) -> Figures {
+  claim is_amount_rate(result.altitude, @altitude, end.altitude, seconds)
+  claim is_amount_rate(result.airspeed, @airspeed, end.airspeed, seconds)
+  claim is_rate(result.static.units, @static.units, end.static.units, seconds)
+  claim is_rate(result.pitot.units, @pitot.units, end.pitot.units, seconds)
+  claim is_rate(result.difference.units, @difference.units, end.difference.units, seconds)
+
   Figures {
     altitude: amount_per_minute(@altitude, end.altitude, seconds),
     airspeed: amount_per_minute(@airspeed, end.airspeed, seconds),

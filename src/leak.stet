@@ -23,6 +23,10 @@ pub Leaks is Json {
 pub fn drift(leak: Leak, pressure: Pressure, ground: Pressure) -> Int {
   claim min(pressure, ground).units <= pressure.units + result <= max(pressure, ground).units
 
+  // It's within half a count of that percentage of the gap, shared among a minute's 600 ticks.
+  spec scale = 1000 * 100 * 600  // A Percent is kept in thousandths.
+  claim 2 * (result * scale - (ground.units - pressure.units) * leak.units).abs() <= scale
+
   ((ground - pressure).units * leak.units + whole_gap / 2).floor_div(whole_gap)
 }
 

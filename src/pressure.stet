@@ -12,4 +12,8 @@ pub type Difference = Pascals where -1_000_000 <= it <= 1_000_000
 pub data Hoses { static: Pressure, pitot: Pressure }
 
 // This is what an airspeed indicator measures, and what can burst it.
-pub fn Hoses.difference(self) -> Difference { @pitot - @static }
+pub fn Hoses.difference(self) -> Difference {
+  claim result.units == @pitot.units - @static.units
+
+  @pitot - @static
+}

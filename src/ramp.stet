@@ -124,6 +124,11 @@ pub fn step(bench: Bench, leaks: Leaks, from: Hoses, to: Hoses) -> Hoses {
     difference: per_tick(bench.instrument.difference_rate),
   }
 
+  // The pace allows every ramp that the bench does.
+  prove every ticks: Int {
+    if ticks >= 1 and could_arrive(bench, leaks, from, to, ticks) { pace.covers(from, to, ticks) }
+  }
+
   next = along_line(from, to, pace)
   proof drift_is_gradual(leaks.static, from.static, next.static, bench.ground)
   proof drift_is_gradual(leaks.pitot, from.pitot, next.pitot, bench.ground)
