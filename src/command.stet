@@ -76,6 +76,10 @@ fn read_units(labels: [Str]) -> List<Unit>? {
 
 expect parse("GoTo -500 120.25") == :aim(-500, 120.25)
 expect parse("airspeed 80") == :aim(none, 80)
+expect parse("wait 86400") == :wait(86_400) and parse("check 86400") == :start_leak_check(86_400)
+expect parse("leak pitot 60000") == :set_leaks(none, 60_000)
+expect parse("leak static 0.001") == :set_leaks(0.001, none)
+expect parse(each("check 86401", "vent now", "ground 0", "hold 1")) fails BadLine.bad_arguments(_)
 expect parse("goto 500") fails BadLine.bad_arguments("goto ALTITUDE AIRSPEED")
 expect parse("altitude 1.0001") fails BadLine.bad_arguments(_)
 expect parse(each("wait -1", "wait 86401", "wait 1.5", "check 0")) fails BadLine.bad_arguments(_)

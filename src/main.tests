@@ -1,7 +1,9 @@
 // These tests run the real main on a simulated network and clock, so a wait takes no time and a
 // race can be repeated.
 import tasks
-import server/scenarios { checkpoint, send_sigterm, start, wait, write_bytes, write_bytes_until }
+import server/scenarios {
+  checkpoint, close, send_sigterm, start, wait, write_bytes, write_bytes_until,
+}
 import ./examples { bench_file, table_file }
 
 const arguments: List<Text> = [
@@ -373,6 +375,22 @@ test "each connection types and reads in its own units" with scenarios {
   })
 }
 
+test "targets, refusals and reports are in the connection's units too" with scenarios {
+  with_server(() => {
+    expect ask("a", "units m mph inHg").starts_with("ok")
+    expect ask("a", "altitude 9e15").starts_with("error off-table")
+    fly_to("304.8 115.078")
+    expect ask("b", "target").starts_with("ok altitude=1000.0ft airspeed=100.0kt")
+    expect ask("a", "target")
+      == "ok altitude=304.8m airspeed=115.1mph static=28.856inHg pitot=29.337inHg difference=0.481inHg"
+
+    // The pitot hose is 1978.1 Pa below ground, and makes up 1 - exp(-0.1) of that, or 188.2 Pa.
+    expect ask("a", "leak static 0") == "ok" and ask("a", "leak pitot 10") == "ok"
+    expect ask("a", "check 60") == "ok" and ask("a", "wait 70").starts_with("ok")
+    expect ask("a", "report").ends_with("pitot=0.056inHg/min difference=0.056inHg/min")
+  })
+}
+
 test "changing units never moves a target by a count" with scenarios {
   with_server(() => {
     expect ask("a", "goto 12345.678 123.456") == "ok"
@@ -402,6 +420,66 @@ test "an unknown command or a huge line closes the connection" with scenarios {
   })
 }
 
+test "a line of 1024 bytes is taken" with scenarios {
+  with_server(() => {
+    expect ask("a", "read{" ".repeat(1020)}").starts_with("ok state=vented")
+  })
+}
+
+test "a ramp and a leak check carry on when their client disconnects" with scenarios {
+  with_server(() => {
+    expect ask("a", "altitude 1000") == "ok"
+    close("a")
+    expect ask("b", "wait 20").starts_with("ok state=stable altitude=1000.0ft")
+    expect ask("b", "check 5") == "ok"
+    close("b")
+    expect ask("c", "wait 20").starts_with("ok") and ask("c", "report").starts_with("ok seconds=5")
+  })
+}
+
+test "a connection is closed after an hour without a command, but not during a wait"
+    with scenarios {
+  with_server(() => {
+    expect ask("idle", "leak static 60000") == "ok"
+    expect ask("waiting", "altitude 1000\nwait 3700") == "ok"  // That leak stalls the ramp.
+    wait(3590s)
+    expect not write_bytes("idle", "", 1s).is_closed()
+    expect write_bytes("idle", "", 20s).is_closed()
+    expect write_bytes("waiting", "", 90s).bytes().is_empty()
+    expect write_bytes("waiting", "", 20s).bytes().starts_with("error timeout")
+  })
+}
+
+test "a connection is closed after a minute of silence partway through a line" with scenarios {
+  with_server(() => {
+    expect not write_bytes("a", "read\naltitude 100", 1s).is_closed()
+    expect not write_bytes("a", "", 58s).is_closed() and write_bytes("a", "", 3s).is_closed()
+    expect field(ask("b", "read"), "state") == "vented"  // The unfinished command wasn't run.
+  })
+}
+
+test "a restart begins vented, with no report" with scenarios {
+  with_server(() => {
+    at_rest = ask("a", "read")
+    fly_to("100 10")
+    expect ask("a", "check 1") == "ok" and ask("a", "wait 10").starts_with("ok")
+    send_sigterm()
+    start(arguments)
+    expect ask("b", "read") == at_rest and ask("b", "report").starts_with("error no-check")
+  })
+}
+
+test "a bench with a misspelled name or a number out of range is refused" with scenarios {
+  (right, wrong, name) = each(
+    (`"leaks"`, `"leak"`, "leak"),
+    (": 250", ": 0.999", "difference_pa_per_s"),
+    (": 1200", ": 1000000.001", "pitot_pa_per_s"),
+    (": 130000", ": 1000000.001", "max_pa"),
+    (": 0.05", ": -0.05", "static_percent_per_min"),
+  )
+  expect startup_error(bench_file.replace(right, wrong)).contains(name)
+}
+
 test "a bench that can't rest at ground pressure is refused" with scenarios {
   (right, wrong, message) = each(
     ("130000", "100000", "the pump's range must include ground pressure"),
@@ -415,6 +493,7 @@ test "a bad table is refused, with the place to look" with scenarios {
   expect startup_error(table_text: table_file + "altitude,1500,99000\n")
     .contains("doesn't from 1000.000 to 1500.000")
   expect startup_error(table_text: "quantity,value,pascals\nmach,1,2\n").contains("line 2")
+  expect startup_error(table_text: "quantity,value,pascals\n").contains("two rows for altitude")
 }
 
 test "a shutdown doesn't wait for an idle or a waiting client" with scenarios {
@@ -425,5 +504,7 @@ test "a shutdown doesn't wait for an idle or a waiting client" with scenarios {
     send_sigterm()
     expect since.exit_codes() == [0]
     expect checkpoint().at - since.at < 1000
+    waiting = write_bytes("b", "", 1s)
+    expect waiting.bytes().is_empty() and waiting.is_closed()
   })
 }
