@@ -300,6 +300,18 @@ test "a leak check reports the drift per minute, and then regains the target" wi
   })
 }
 
+test "a long leak check reports its average rate" with scenarios {
+  with_server(() => {
+    expect ask("a", "leak static 1") == "ok" and ask("a", "leak pitot 1") == "ok"
+    fly_to("10000 0")
+    expect ask("a", "check 300") == "ok" and ask("a", "wait 320").starts_with("ok")
+
+    // The gap of 31643.4 Pa shrinks by 1 - exp(-0.05), or 1543.27 Pa, in the five minutes.
+    report = ask("a", "report")
+    expect report.starts_with("ok seconds=300") and 308.6 < number(report, "static") < 308.7
+  })
+}
+
 test "a report and the leaks outlast new targets, a landing and the vent" with scenarios {
   with_server(() => {
     expect ask("a", "leak static 2") == "ok" and ask("a", "leak pitot 1") == "ok"
