@@ -17,8 +17,9 @@ SPEC.md is a brief, so these were decided here. The owner may want them otherwis
 
 ## Other rules
 - A target command closes the vent, even if it asks for ground pressure. `hold` and `ground` leave an open vent open.
+- A leak stays as it was set until the next `leak` for that hose, and a check's outcome stays until the next check begins. A new target, a landing and the vent change neither.
 - `vent` evens out what's left within the vent window at once. That step isn't a ramp, and has no rate limit.
-- A ramp or a leak check carries on when its client disconnects. Nothing is saved, so a restart begins vented.
+- A ramp or a leak check carries on when its client disconnects. Nothing is saved, so a restart begins vented, and already at rest.
 - A `wait` ends at the first stable readings, even if another client has changed the target since it began, or changes it the moment that they're stable.
 - Asking for the present target again doesn't restart the settling time.
 - A leak is rounded to a whole count in each tick, so a leak check resolves 0.6 Pa/min.
