@@ -2,12 +2,14 @@
 """Checks what a simulation can't: real sockets, real time, a stall, many clients and a huge table."""
 import json
 import os
+import resource
 import signal
 import socket
 import subprocess
 import time
 
 PORT = int(os.environ["PORT"])
+MAX_FILES = 512  # This leaves the server room for about 300 clients.
 BENCH = {
     "ground_pa": 100_000,
     "vent_window_pa": 50,
@@ -39,6 +41,10 @@ class Client:
     def ask(self, line, start="ok"):
         self.send(line)
         return self.expect(start)
+
+    def close(self):
+        self.lines.close()
+        self.socket.close()
 
 
 def write_files():
@@ -106,13 +112,38 @@ def run_stall(server):
     assert seconds <= time.monotonic() - earliest_start + 0.1
 
 
+def run_full():
+    # This leak stalls the ramp, so no wait ends. A script gives up on each one, and tries again.
+    pilot = Client()
+    pilot.ask("ground")
+    pilot.ask("wait 30")
+    pilot.ask("leak static 60000")
+    pilot.ask("altitude 30000")
+    for _ in range(MAX_FILES):
+        script = Client()
+        answer = script.ask("read\nwait 86400", start="")
+        script.close()
+        if not answer.startswith("ok"):
+            break
+    assert answer == "error server-full\n"
+
+    Client().ask("ground")
+    pilot.ask("wait 20", "ok state=stable altitude=0.0ft airspeed=0.0kt")
+
+
 write_files()
 arguments = ["--listen", f"127.0.0.1:{PORT}", "--bench", "bench.json", "--table", "table.csv"]
-server = subprocess.Popen([os.environ["PROGRAM"], *arguments], stdout=subprocess.PIPE, text=True)
+server = subprocess.Popen(
+    [os.environ["PROGRAM"], *arguments],
+    stdout=subprocess.PIPE,
+    text=True,
+    preexec_fn=lambda: resource.setrlimit(resource.RLIMIT_NOFILE, (MAX_FILES, MAX_FILES)),
+)
 try:
     assert server.stdout.readline().startswith("listening on")
     run_session()
     run_stall(server)
+    run_full()
     server.terminate()
     assert server.wait(10) == 0
 finally:
