@@ -30,7 +30,9 @@ claim never uses TestSet.tick except [Simulation.advance_to]
 claim never uses Simulation.advance_to except [live.catch_up]
 
 // The exit code is 2 for a bad option or file, and 1 for any other failure.
-fn main() {
+fn main() { serve(talk.options) }
+
+fn serve(listener_options: listener.Options) {
   options = cli.read<Options>("air-data-test-set")
   address = options.listen
   set = TestSet.new(settings.json_file<Bench>(options.bench.path()))
@@ -39,7 +41,7 @@ fn main() {
     has_listened = listener.serve(
       address.host,
       address.port,
-      talk.options,
+      listener_options,
       port => Console.line("listening on {address.line_with_port(port)}"),
       connection => talk.handle_connection(edit connection, air),
       talk.send_goodbye,

@@ -10,9 +10,21 @@ const arguments: List<Text> = [
   "--listen", "127.0.0.1:8090", "--bench", "bench.json", "--table", "table.csv",
 ]
 
-fn with_server(scenario: fn()) {
+fn with_server(scenario: fn()) { with_program(main, scenario) }
+
+const places = 3
+
+// This one is full when it has that many clients.
+fn with_small_server(scenario: fn()) { with_program(small_main, scenario) }
+
+fn small_main() -> u8 {
+  serve(listener.Options { ..talk.options, max_connections: places }) catch _ { return 1 }
+  0
+}
+
+fn with_program(program: concurrent fn() -> u8, scenario: fn()) {
   scenarios.run(
-    main,
+    program,
     settings: arguments.map(word => word[..]),
     files: [("bench.json", bench_file), ("table.csv", table_file)],
     scenario,
@@ -467,6 +479,37 @@ test "a connection is closed after a minute of silence partway through a line" w
     expect not write_bytes("a", "read\naltitude 100", 1s).is_closed()
     expect not write_bytes("a", "", 58s).is_closed() and write_bytes("a", "", 3s).is_closed()
     expect field(ask("b", "read"), "state") == "vented"  // The unfinished command wasn't run.
+  })
+}
+
+// The ways in which a client can keep its place in the server.
+type Occupant = idle | waiting | gone_while_waiting | partway_through_a_line | not_reading
+
+fn occupy(connection: Str, occupant: Occupant) {
+  expect ask(connection, "read").starts_with("ok")
+  input = match occupant {
+    :idle => ""
+    :waiting | :gone_while_waiting => "wait 86400\n"
+    :partway_through_a_line => "alti"
+    :not_reading => "wait 1\n" + "read\n".repeat(2000)
+  }
+
+  _ = write_bytes(connection, input, 100ms)
+  if occupant is :gone_while_waiting { close(connection) }
+}
+
+test "whoever fills the server, a newcomer can bring the hoses to the ground" with scenarios {
+  occupants = [each(Occupant.all), each(Occupant.all)]
+  lines = each(["altitude 30000"], ["leak static 600", "altitude 30000"], ["check 600"])
+  with_small_server(() => {
+    fly_to("1000 100")
+    for line in lines { expect ask("a", line) == "ok" }
+    for i, occupant in occupants { occupy("occupant-{i}", occupant) }
+    wait(30s)
+    expect ask("turned-away", "read") == "error server-full"
+
+    expect ask("newcomer", "ground").starts_with("ok\n")
+    expect ask("a", "wait 60").starts_with("ok state=stable altitude=0.0ft airspeed=0.0kt")
   })
 }
 
