@@ -27,3 +27,4 @@ SPEC.md is a brief, so these were decided here. The owner may want them otherwis
 - Numbers have at most three decimal places. One in other units is rounded to 0.001 ft or kt before the table is read.
 - Pressures and rates in the files go up to 1,000,000, and a rate is at least 1 Pa/s. A wait or a check lasts a day at most, and a leak is at most 60,000% a minute, which empties a hose in one tick.
 - A connection is closed after an hour without a command, a minute of silence partway through a line, or a line of over 1024 bytes. A shutdown closes a waiting client's connection without an answer.
+- A waiting client keeps its place in the server until its wait ends, even if it has closed its connection.

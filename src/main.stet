@@ -25,7 +25,7 @@ Options is cli.Cli { bench as "--bench", air_table as "--table" }
 
 // Nothing changes the test set but a command and the passing of time.
 claim never uses shared_state.change except [live.change, live.catch_up]
-claim never uses live.change except [talk.run]
+claim never uses live.change except [talk.run, talk.turn_away]
 claim never uses TestSet.tick except [Simulation.advance_to]
 claim never uses Simulation.advance_to except [live.catch_up]
 

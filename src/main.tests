@@ -513,6 +513,45 @@ test "whoever fills the server, a newcomer can bring the hoses to the ground" wi
   })
 }
 
+// Returns all that a full server says to a new client before it closes the connection.
+fn answers_when_full(pieces: [Str]) -> Text {
+  var answers = ""
+  with_small_server(() => {
+    expect ask("a", "altitude 30000") == "ok"
+    for i in 1..places { occupy("occupant-{i}", :idle) }
+    for piece in pieces[..pieces.size - 1] {
+      expect write_bytes("newcomer", piece, 200ms).bytes().is_empty()
+    }
+
+    last = write_bytes_until("newcomer", pieces[pieces.size - 1], 2s, so_far => so_far.is_closed())
+    expect last.is_closed()
+    answers = last.bytes().utf8_lossy()
+    expect field(ask("a", "target"), "altitude")
+      == if answers.starts_with("ok") { "0.0ft" } else { "30000.0ft" }
+  })
+
+  answers
+}
+
+test "a full server takes `ground` however it's written, and nothing after it" with scenarios {
+  pieces: List<Str> =
+    each(["ground\n"], ["\r\n  GROUND \r\n"], ["", "gro", "und\n"], ["ground\naltitude 1000\n"])
+  expect answers_when_full(pieces) == "ok\nerror server-full\n"
+}
+
+test "a full server turns away any other first command, and silence" with scenarios {
+  input = each(
+    "",
+    "ground",
+    "ground 0\n",
+    "hold\n",
+    "read\nground\n",
+    "ground{" ".repeat(1019)}\n",
+    "POST / HTTP/1.1\r\n\r\nground\n",
+  )
+  expect answers_when_full([input]) == "error server-full\n"
+}
+
 test "a restart begins vented, with no report" with scenarios {
   with_server(() => {
     at_rest = ask("a", "read")

@@ -1,5 +1,6 @@
 // Handles one connection: it reads each line, runs its command, and sends the reply.
 import net
+import streams
 import tasks
 import server/listener
 import ./air_table { AirTable, Amount, Scale }
@@ -12,6 +13,10 @@ import ./test_set { TestSet }
 import ./units { Unit, Units }
 
 const max_line_size = 1024
+
+// How long a full server listens to a client that it has no room for. The listener allows 2 s for
+// that and the answer.
+const hearing_time = 1s
 
 pub const options: listener.Options = listener.Options {
   idle_timeout: 1h,  // A technician may spend a long time with the instrument between commands.
@@ -142,8 +147,42 @@ fn pressure_for(scale: Scale, unit: Unit, typed: Amount?) -> Difference? {
 // The listener calls this whenever a connection ends, unless handle_connection returned normally.
 pub fn send_goodbye(socket: net.Conn, reason: listener.EndReason) {
   match reason {
-    :full => _ = Net.write(socket, "error server-full\n")
+    :full => turn_away(socket)
     :too_long => _ = Net.write(socket, "error line-too-long\n")
     :draining | :idle | :stopped(_) | :closed | :aborted => {}
   }
+}
+
+// However full the server is, a client can still bring the hoses down.
+fn turn_away(socket: net.Conn) {
+  claim before live.change(_) { asks_for_ground returned true }
+  claim after asks_for_ground(_) returned true { TestSet.go_to_ground called }
+  claim TestSet.aim never called and TestSet.hold never called and TestSet.vent never called
+  claim TestSet.set_leaks never called and TestSet.start_leak_check never called
+  claim never uses TestSet.new
+
+  if asks_for_ground(socket) {
+    answer = change(set => set.go_to_ground()) catch Refusal(reason) { reply.refused(reason) }
+    _ = Net.write(socket, "{answer}\n")
+  }
+
+  _ = Net.write(socket, "error server-full\n")
+}
+
+// Whether the client's first command arrives in time, and is `ground`.
+fn asks_for_ground(socket: net.Conn) -> Bool {
+  line = tasks.limit_waits(hearing_time, () => first_line(socket)) catch _ { return false }
+  request = command.parse(line) catch _ { return false }
+  request is :go_to_ground
+}
+
+// Skips blank lines, and returns an empty text if the client sent nothing else.
+fn first_line(socket: net.Conn) -> Text {
+  var lines = streams.LineReader.new_fail_fast(max_line_size)
+  while socket.next_line(edit lines) {
+    line = lines.line().utf8_lossy()
+    if not line.is_blank() { return line }
+  }
+
+  ""
 }
