@@ -27,6 +27,9 @@ pub const options: listener.Options = listener.Options {
 }
 
 pub fn handle_connection(edit connection: listener.Connection, air: AirTable) {
+  // Each command that has been read is run as it was read.
+  claim after command.parse(_) returned request { run(request: request) called }
+
   var units = Units.new()
   loop {
     connection.mark_idle()  // A shutdown doesn't wait for a connection that is between requests.
@@ -57,6 +60,13 @@ fn run(
   claim if request is :choose_units(_) | :read_target | :read_hoses | :read_leak_report | :wait(_) {
     live.change never called
   }
+
+  // Nothing else changes this connection's units.
+  claim if request is not :choose_units(_) { units == old units }
+
+  // A wait is only answered with readings, and they're stable ones.
+  claim if succeeds and request is :wait(_) { reply.reading returned result }
+  claim before reply.reading(set, _, _) { request is :read_hoses or set.is_stable() }
 
   // A command makes at most one change, and only the one that it names. Venting aims at the ground.
   claim live.change.calls.size <= 1
