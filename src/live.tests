@@ -19,3 +19,10 @@ test "a change makes up the missed ticks first" {
   change(set => set.hold())
   expect snapshot().target.static == 101_325 - 100 * 40
 }
+
+test "a change is still stored after a week up" {
+  sim.sleep(24h * 7)
+  change(set => set.aim(21_325, 0))
+  sim.sleep(10s)
+  expect snapshot().hoses.static == 101_325 - 100 * 40
+}
