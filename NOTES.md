@@ -2,6 +2,10 @@
 
 ## Open questions
 SPEC.md is a brief, so these were decided here. The owner may want them otherwise.
+- **Should the commands behind a `wait` run once their client has closed the connection?** Here they do, since a killed script looks like one that has only closed its sending side. So if a script sends `altitude 1000`, `wait 600` and `altitude 30000` together and is killed, a technician's `ground` ends that wait, and the hoses climb again. The rest is dropped once a reply can't be delivered, so its closing `ground` may never run. The alternative is to drop them all at the close, which would break `nc -N HOST PORT < script`.
+- **Should a `wait` fail if another client changes the target?** Here it answers `ok` with the readings at the new target, even after a `hold` or a `ground`, so a script has to check them. The alternative is an error.
+- **Should the vent keep to the instrument's rates?** Here it evens out the hoses at once, however wide the bench's vent window is. On the example bench, the difference can jump by 100 Pa, where a tick may move it 25 Pa. The alternatives are to bleed off at those rates, or to refuse a wide window.
+- **Is 0.6 Pa/min fine enough for a leak check?** A leak is rounded to a whole count in each tick, so one under 0.3 Pa/min reads as 0, however long the check. The alternative is to carry the fractions from tick to tick.
 - **What if a leak is stronger than the pump?** Then the difference couldn't be kept within its limits. So a ramp stalls where the leak matches the pump, and a leak that the pump couldn't hold at the present pressures can't be switched on.
 - **Do the instrument's limits hold outside a ramp?** The brief only asks for ramps. Here they hold in a leak check too, which is abandoned before it would break one.
 - **Whose are the display units?** Each connection has its own, so that one script can't change what another's numbers mean. All else is shared, and nobody signs in.
@@ -18,11 +22,9 @@ SPEC.md is a brief, so these were decided here. The owner may want them otherwis
 ## Other rules
 - A target command closes the vent, even if it asks for ground pressure. `hold` and `ground` leave an open vent open.
 - A leak stays as it was set until the next `leak` for that hose, and a check's outcome stays until the next check begins. A new target, a landing and the vent change neither.
-- `vent` evens out what's left within the vent window at once. That step isn't a ramp, and has no rate limit.
 - A ramp or a leak check carries on when its client disconnects. Nothing is saved, so a restart begins vented, and already at rest.
 - A `wait` ends at the first stable readings, even if another client has changed the target since it began, or changes it the moment that they're stable.
 - Asking for the present target again doesn't restart the settling time.
-- A leak is rounded to a whole count in each tick, so a leak check resolves 0.6 Pa/min.
 - If the machine stalls, the simulation makes up the ticks that it missed, so that it keeps real time. It does that before it takes any command that arrived meanwhile.
 - Numbers have at most three decimal places. One in other units is rounded to 0.001 ft or kt before the table is read.
 - Pressures and rates in the files go up to 1,000,000, and a rate is at least 1 Pa/s. A wait or a check lasts a day at most, and a leak is at most 60,000% a minute, which empties a hose in one tick.

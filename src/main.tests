@@ -461,6 +461,16 @@ test "a ramp and a leak check carry on when their client disconnects" with scena
   })
 }
 
+test "a command behind a wait still runs when its client has closed the connection" with scenarios {
+  with_server(() => {
+    expect ask("script", "altitude 1000\nwait 600\naltitude 30000") == "ok"
+    close("script")
+    expect ask("a", "ground") == "ok"
+    expect ask("a", "wait 60").starts_with("ok state=stable altitude=0.0ft")
+    expect field(ask("a", "target"), "altitude") == "30000.0ft"
+  })
+}
+
 test "a connection is closed after an hour without a command, but not during a wait"
     with scenarios {
   with_server(() => {
