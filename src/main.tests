@@ -53,6 +53,13 @@ fn fly_to(altitude_and_airspeed: Str) {
   expect ask("a", "wait 600").starts_with("ok state=stable")
 }
 
+// Expects `error interrupted` within a second, and then nothing but the end of the connection.
+fn expect_interrupted(connection: Str) {
+  rest = write_bytes_until(connection, "", 1s, so_far => so_far.is_closed())
+  expect rest.bytes().starts_with("error interrupted ")
+  expect rest.bytes().utf8_lossy().lines().size == 1 and rest.is_closed()
+}
+
 // Freezes the server for a while, and returns a second before it runs again.
 fn stall(time: Duration) {
   scenarios.main_host().pause(time)
@@ -219,6 +226,31 @@ test "commands that follow a wait are held until it ends" with scenarios {
     expect field(ask("b", "target"), "altitude") == "100.0ft"
     wait(4s)
     expect field(ask("b", "target"), "altitude") == "200.0ft"
+  })
+}
+
+test "the hoses stay down after `ground`, whatever a killed script had queued" with scenarios {
+  with_server(() => {
+    on_the_ground = "ok state=stable altitude=0.0ft airspeed=0.0kt static=101325.000Pa "
+      + "pitot=101325.000Pa difference=0.000Pa"
+    expect ask("a", "altitude 1000\nwait 600\naltitude 30000") == "ok"
+    close("a")
+    wait(1s)
+    expect ask("b", "ground") == "ok" and ask("b", "wait 60") == on_the_ground
+    wait(3s)
+    expect ask("b", "read") == on_the_ground
+  })
+}
+
+test "`hold` tells every waiting client that it never got there" with scenarios {
+  with_server(() => {
+    expect ask("a", "goto 5000 100\nwait 600") == "ok"
+    expect write_bytes("c", "wait 600\n", 2s).bytes().is_empty()
+    expect ask("b", "hold") == "ok"
+    expect_interrupted("a")
+    expect_interrupted("c")
+    held = ask("b", "wait 60")
+    expect held.starts_with("ok state=stable") and number(held, "altitude") < 500.0
   })
 }
 
