@@ -37,6 +37,15 @@ fn ask(connection: Str, line: Str) -> Text {
   answer.bytes().utf8_lossy().trim_end()
 }
 
+// Sends the input all at once, and returns the next `count` lines that arrive.
+fn exchange(connection: Str, input: Str, count: Int) -> List<Text> {
+  answers = write_bytes_until(connection, input, 1h, so_far => {
+    so_far.bytes().count(byte => byte == '\n') >= count
+  })
+
+  answers.bytes().utf8_lossy().lines().map(line => "{line}")
+}
+
 // Returns the value of one `name=value` in a reply.
 fn field(answer: Str, name: Str) -> Text {
   answer.words().filter_map(word => word.strip_prefix("{name}=")).first()
@@ -251,6 +260,72 @@ test "`hold` tells every waiting client that it never got there" with scenarios 
     expect_interrupted("c")
     held = ask("b", "wait 60")
     expect held.starts_with("ok state=stable") and number(held, "altitude") < 500.0
+  })
+}
+
+// A script rests at one target, and then waits after a command that unsettles the readings.
+table Script    | rests_at: Str | command: Str {
+  climbing      | "0 0"         | "altitude 1000"
+  nudging       | "0 0"         | "altitude 10"
+  speeding_up   | "10 0"        | "airspeed 5"
+  landing       | "300 0"       | "ground"
+  leak_checking | "10 0"        | "check 2"
+}
+
+// Between them, these are accepted and refused, and leave each script's target or change it.
+table Intrusion | line: Str {
+  hold          | "hold"
+  ground        | "ground"
+  vent          | "vent"
+  goto_ground   | "goto 0 0"
+  goto_1000     | "goto 1000 0"
+  altitude_10   | "altitude 10"
+  a_few_counts  | "altitude 10.001"
+  airspeed_0    | "airspeed 0"
+  airspeed_5    | "airspeed 5"
+  too_high      | "altitude 60000"
+  mistyped      | "ground 0"
+  leak          | "leak static 1"
+  check         | "check 1"
+  report        | "report"
+  units         | "units kt"
+  wait_0        | "wait 0"
+}
+
+type Pause = Int where 0 <= it <= 2000  // in milliseconds
+
+// Sends the commands from another client, until the readings are stable or one of the commands
+// should interrupt a wait for `target`. Returns true in the second case.
+fn intrude(intrusions: [(Pause, Intrusion)], target: Str) -> Bool {
+  for (pause, intrusion) in intrusions {
+    wait(Duration.from_ms(pause))
+    [reading, before, answer, after] =
+      exchange("other", "read\ntarget\n{intrusion.line}\ntarget\n", 4) else panic("no answers")
+
+    // If the target has already moved, the script's wait had better have ended well.
+    if field(reading, "state") == "stable" or before != target { return false }
+    if answer == "ok" and (intrusion is :hold | :ground | :vent or after != before) { return true }
+  }
+
+  false
+}
+
+test "whatever another client sends, a script reaches its own target or is stopped" (
+  script: Script,
+  intrusions: List<(Pause, Intrusion)>,
+) with scenarios {
+  with_server(() => {
+    fly_to(script.rests_at)
+    [_, target] = exchange("a", "{script.command}\ntarget\nwait 600\nhold\naltitude 30000\n", 2)
+      else panic("no answers")
+    if intrude(intrusions, target) {
+      left_at = ask("other", "target")
+      expect_interrupted("a")
+      wait(20s)
+      expect ask("other", "target") == left_at and field(left_at, "altitude") != "30000.0ft"
+    } else {
+      expect exchange("a", "", 3) == ["ok state=stable {target.trim_prefix("ok ")}", "ok", "ok"]
+    }
   })
 }
 
