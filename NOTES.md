@@ -2,8 +2,6 @@
 
 ## Open questions
 SPEC.md is a brief, so these were decided here. The owner may want them otherwise.
-- **Should the commands behind a `wait` run once their client has closed the connection?** Here they do, since a killed script looks like one that has only closed its sending side. So if a script sends `altitude 1000`, `wait 600` and `altitude 30000` together and is killed, a technician's `ground` ends that wait, and the hoses climb again. The rest is dropped once a reply can't be delivered, so its closing `ground` may never run. The alternative is to drop them all at the close, which would break `nc -N HOST PORT < script`.
-- **Should a `wait` fail if another client changes the target?** Here it answers `ok` with the readings at the new target, even after a `hold` or a `ground`, so a script has to check them. The alternative is an error.
 - **Should the vent keep to the instrument's rates?** Here it evens out the hoses at once, however wide the bench's vent window is. On the example bench, the difference can jump by 100 Pa, where a tick may move it 25 Pa. The alternatives are to bleed off at those rates, or to refuse a wide window.
 - **Is 0.6 Pa/min fine enough for a leak check?** A leak is rounded to a whole count in each tick, so one under 0.3 Pa/min reads as 0, however long the check. The alternative is to carry the fractions from tick to tick.
 - **What if a leak is stronger than the pump?** Then the difference couldn't be kept within its limits. So a ramp stalls where the leak matches the pump, and a leak that the pump couldn't hold at the present pressures can't be switched on.
@@ -18,12 +16,16 @@ SPEC.md is a brief, so these were decided here. The owner may want them otherwis
 5. A reading is only called stable once both hoses have rested on their targets.
 6. I can always bring the hoses back to ground pressure, whatever leaks and whatever else is going on.
 7. A leak check reports what the hoses did with the pump off for the whole time that I asked for, or else says that it was cut short.
+8. Once my `hold`, `ground` or `vent` is accepted, nothing that was queued behind a wait then under way ever runs.
+9. A `wait` only answers `ok` with stable readings at the target that stood when it began.
 
 ## Other rules
 - A target command closes the vent, even if it asks for ground pressure. `hold` and `ground` leave an open vent open.
 - A leak stays as it was set until the next `leak` for that hose, and a check's outcome stays until the next check begins. A new target, a landing and the vent change neither.
 - A ramp or a leak check carries on when its client disconnects. Nothing is saved, so a restart begins vented, and already at rest.
-- A `wait` ends at the first stable readings, even if another client has changed the target since it began, or changes it the moment that they're stable.
+- The commands behind a `wait` that isn't interrupted still run once their client has closed the connection, so that `nc -N HOST PORT < script` works. The rest are dropped once a reply can't be delivered, so a killed script's closing `ground` may never run.
+- A wait whose time is up can still be interrupted until the server has noticed that, as after a stall. So what's behind it never runs after the `ground` that it raced with.
+- An interrupted client that has stopped reading its replies gets the error when it reads on. It keeps its place until then, or until it has read nothing for a minute.
 - Asking for the present target again doesn't restart the settling time.
 - If the machine stalls, the simulation makes up the ticks that it missed, so that it keeps real time. It does that before it takes any command that arrived meanwhile.
 - Numbers have at most three decimal places. One in other units is rounded to 0.001 ft or kt before the table is read.

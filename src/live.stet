@@ -2,24 +2,44 @@
 import shared_state { SharedState }
 import tasks
 import ./refusal { Refusal }
-import ./simulation { Simulation }
+import ./simulation { ChangeKind, Simulation }
 import ./test_set { TestSet }
+import ./waits { Progress, WaitId }
 
 pub shared port Live = SharedState<Simulation>
 
-// Woken by each tick that leaves the readings stable.
-pub const settled = tasks.Notify.new()
+// Woken by each tick or command that leaves no wait under way.
+pub const waits_ended = tasks.Notify.new()
 
-pub fn present() -> Simulation {
+pub fn snapshot() -> TestSet {
   catch_up()
-  shared_state.read(Live, simulation => simulation)
+  shared_state.read(Live, simulation => simulation.set)
 }
 
-pub fn snapshot() -> TestSet { present().set }
-
-pub fn change(action: pure fn(edit TestSet) fails Refusal) {
+pub fn change(kind: ChangeKind, action: pure fn(edit TestSet) fails Refusal) {
   catch_up()
-  shared_state.change(Live, (simulation, _) => action(edit simulation.set))
+  shared_state.change(Live, (simulation, tx) => {
+    simulation.change(kind, action)
+    if not simulation.waits.any_under_way() { tx.wake_all(waits_ended) }
+  })
+}
+
+// A connection's wait for stable readings, which is forgotten however the connection ends.
+pub unique type Wait { id: WaitId } cleanup forget_wait(id)
+
+pub fn begin_wait() -> Wait {
+  catch_up()
+  Wait { id: shared_state.change(Live, (simulation, _) => simulation.begin_wait()) }
+}
+
+pub fn Wait.progress(self) -> Progress {
+  catch_up()
+  shared_state.read(Live, simulation => simulation.waits.progress(@id))
+    else panic("a wait is only forgotten when it's dropped")
+}
+
+fn forget_wait(id: WaitId) {
+  shared_state.change(Live, (simulation, _) => simulation.forget_wait(id))
 }
 
 // Runs until it's canceled.
@@ -38,6 +58,6 @@ fn catch_up() {
   if not shared_state.read(Live, simulation => simulation.is_behind(now)) { return }
   shared_state.change(Live, (simulation, tx) => {
     simulation.advance_to(now)
-    if simulation.set.is_stable() { tx.wake_all(settled) }
+    if not simulation.waits.any_under_way() { tx.wake_all(waits_ended) }
   })
 }

@@ -24,7 +24,14 @@ data Options {
 Options is cli.Cli { bench as "--bench", air_table as "--table" }
 
 // Nothing changes the test set but a command and the passing of time.
-claim never uses shared_state.change except [live.change, live.catch_up]
+claim never uses shared_state.change except [
+  live.change,
+  live.catch_up,
+  live.begin_wait,
+  live.forget_wait,
+]
+
+claim never uses Simulation.change except [live.change]
 claim never uses live.change except [talk.run, talk.turn_away]
 claim never uses TestSet.tick except [Simulation.advance_to]
 claim never uses Simulation.advance_to except [live.catch_up]
@@ -37,7 +44,7 @@ fn serve(listener_options: listener.Options) {
   address = options.listen
   set = TestSet.new(settings.json_file<Bench>(options.bench.path()))
   air = load_table(options.air_table)
-  with Live = shared_state.new(Simulation.new(set, Clock.monotonic())) {
+  with Live = shared_state.new(Simulation.new(set, Clock.monotonic()), Simulation.visit_tables) {
     has_listened = listener.serve(
       address.host,
       address.port,

@@ -210,10 +210,16 @@ test "a wait ends two seconds after the hoses arrive" with scenarios {
 
 test "several clients wait while another changes the target" with scenarios {
   with_server(() => {
-    expect ask("a", "altitude 500") == "ok"
+    expect ask("a", "altitude 500\nwait 60") == "ok"
     lines = ["wait 60", "altitude 100", "wait 59"]
     answers = simulate(only: [], () => tasks.map(lines, line => ask(line, line)))
-    expect answers[0].starts_with("ok state=stable altitude=100.0ft") and answers[2] == answers[0]
+    expect_interrupted("a")
+
+    // Each of these waits began either before the change or after it.
+    for answer in [answers[0], answers[2]] {
+      expect answer.starts_with("error interrupted ")
+        or answer.starts_with("ok state=stable altitude=100.0ft")
+    }
   })
 }
 
@@ -572,8 +578,7 @@ test "a command behind a wait still runs when its client has closed the connecti
   with_server(() => {
     expect ask("script", "altitude 1000\nwait 600\naltitude 30000") == "ok"
     close("script")
-    expect ask("a", "ground") == "ok"
-    expect ask("a", "wait 60").starts_with("ok state=stable altitude=0.0ft")
+    expect ask("a", "wait 60").starts_with("ok state=stable altitude=1000.0ft")
     expect field(ask("a", "target"), "altitude") == "30000.0ft"
   })
 }

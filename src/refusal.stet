@@ -13,4 +13,5 @@ pub table Refusal  | explanation: Str {
   check_abandoned  | "the pump took over, since the leak would have harmed the instrument"
   check_canceled   | "the leak check was stopped before its time"
   timeout          | "the readings aren't stable yet"
+  interrupted      | "another client stopped the test set or changed its target"
 }

@@ -1,23 +1,31 @@
 // The test set on a clock. Ticks are counted from the start, so a late one never delays the rest.
+import shared_state { Visitor }
+import ./refusal { Refusal }
 import ./test_set { TestSet }
 import ./tick
+import ./waits { WaitId, Waits }
 
 pub type Simulation {
-  pub set: TestSet,
+  pub readonly set: TestSet,
   started: MonotonicTime,
   pub readonly ticks: Int = 0,  // how many have run
-  last_stable: StableMoment? = none,
+  pub readonly waits: Waits = Waits.new(),
 }
-  claim if @last_stable is some(moment) { moment.set.is_stable() and moment.ticks <= @ticks }
   claim every method { @started == old @started }
+  claim every method except [advance_to, change] { @set == old @set }
 
-// The test set as it was just after a tick that left it stable.
-data StableMoment { ticks: Int, set: TestSet }
+// `hold`, `ground` and `vent` are stops, which interrupt the waits that are under way even if the
+// target stays the same. Any other command only does so by changing the target.
+pub type ChangeKind = stop | other
 
 pub fn Simulation.new(set: TestSet, now: MonotonicTime) -> Simulation {
   claim result.set == set and result.started == now and result.ticks == 0
 
   Simulation { set, started: now }
+}
+
+pub fn Simulation.visit_tables(edit self, edit visitor: Visitor) {
+  @waits.visit_tables(edit visitor)
 }
 
 pub fn Simulation.is_behind(self, now: MonotonicTime) -> Bool {
@@ -35,30 +43,25 @@ pub fn Simulation.advance_to(edit self, now: MonotonicTime) {
   claim TestSet.tick.calls.size == @ticks - old @ticks
   claim @set.target == old @set.target and @set.leaks == old @set.leaks
 
-  // Stable readings are kept for those who wait, and so are the last ones until there are more.
-  claim if @ticks > old @ticks and @set.is_stable() {
-    @last_stable == StableMoment { ticks: @ticks, set: @set }
-  } else {
-    @last_stable == old @last_stable
-  }
-
   if not @is_behind(now) { return }
   while @is_behind(now) {
     @set.tick()
     @ticks += 1
   }
 
-  if @set.is_stable() { @last_stable = StableMoment { ticks: @ticks, set: @set } }
+  if @set.is_stable() { @waits.end_all(:stable(@set)) }
 }
 
-// Returns the test set if it's stable now, or else as it was if a later tick than `ticks` left it
-// stable. Another client may set a new target before a waiting one has had its turn to look.
-pub fn Simulation.stable_since(self, ticks: Int) -> TestSet? {
-  claim (result is not none)
-    == (@set.is_stable() or (@last_stable is some(moment) and moment.ticks > ticks))
-  claim if result is some(set) { set.is_stable() }
-
-  if @set.is_stable() { return @set }
-  moment = try @last_stable
-  if moment.ticks > ticks { moment.set } else { none }
+pub fn Simulation.change(edit self, kind: ChangeKind, action: pure fn(edit TestSet) fails Refusal) {
+  target = @set.target
+  action(edit @set)
+  if kind is :stop or @set.target != target { @waits.end_all(:interrupted) }
 }
+
+pub fn Simulation.begin_wait(edit self) -> WaitId {
+  id = @waits.begin()
+  if @set.is_stable() { @waits.end_all(:stable(@set)) }
+  id
+}
+
+pub fn Simulation.forget_wait(edit self, id: WaitId) { @waits.forget(id) }

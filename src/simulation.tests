@@ -3,7 +3,7 @@ import ./examples { example_bench }
 test "ticks keep to the time since the start, however unevenly they're run" (gaps_ms: List<u16>) {
   started = Clock.monotonic()
   var simulation = Simulation.new(TestSet.new(example_bench()), started), elapsed_ms = 0
-  simulation.set.aim(21_325, 0)  // This is 2000 ticks of 40 Pa.
+  simulation.change(:other, set => set.aim(21_325, 0))  // This is 2000 ticks of 40 Pa.
   for gap_ms in gaps_ms {
     elapsed_ms += gap_ms
     now = started + Duration.from_ms(elapsed_ms)
@@ -16,8 +16,12 @@ test "ticks keep to the time since the start, however unevenly they're run" (gap
 test "stable readings are only kept for the waits that began before them" {
   started = Clock.monotonic()
   var simulation = Simulation.new(TestSet.new(example_bench()), started)
-  simulation.advance_to(started + 1s)
+  simulation.change(:other, set => set.aim(101_300, 0))
+  before = simulation.begin_wait()
+  simulation.advance_to(started + 3s)
   stable = copy simulation.set
-  simulation.set.aim(21_325, 0)
-  expect simulation.stable_since(9) == stable and simulation.stable_since(10) is none
+  simulation.change(:other, set => set.aim(21_325, 0))
+  after = simulation.begin_wait()
+  expect simulation.waits.progress(before) == :stable(stable)
+  expect simulation.waits.progress(after) == :under_way
 }

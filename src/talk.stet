@@ -9,6 +9,7 @@ import ./live
 import ./pressure { Difference }
 import ./refusal { Refusal }
 import ./reply
+import ./simulation { ChangeKind }
 import ./test_set { TestSet }
 import ./units { Unit, Units }
 
@@ -43,6 +44,11 @@ pub fn handle_connection(edit connection: listener.Connection, air: AirTable) {
     }
 
     answer = run(edit connection, edit units, request, air) catch Refusal(reason) {
+      if reason is :interrupted {
+        connection.send("{reply.refused(reason)}\n")
+        return  // What's queued behind the wait was meant for a test point that was never reached.
+      }
+
       reply.refused(reason)
     }
 
@@ -104,13 +110,13 @@ fn run(
     :aim(altitude, airspeed) => {
       static = pressure_for(air.altitude, units.altitude, altitude)
       difference = pressure_for(air.airspeed, units.airspeed, airspeed)
-      change(set => set.aim(static, difference))
+      change(:other, set => set.aim(static, difference))
     }
-    :hold => change(set => set.hold())
-    :go_to_ground => change(set => set.go_to_ground())
-    :vent => change(set => set.vent())
-    :set_leaks(static, pitot) => change(set => set.set_leaks(static, pitot))
-    :start_leak_check(seconds) => change(set => set.start_leak_check(seconds))
+    :hold => change(:stop, set => set.hold())
+    :go_to_ground => change(:stop, set => set.go_to_ground())
+    :vent => change(:stop, set => set.vent())
+    :set_leaks(static, pitot) => change(:other, set => set.set_leaks(static, pitot))
+    :start_leak_check(seconds) => change(:other, set => set.start_leak_check(seconds))
     :read_leak_report => reply.leak_report(live.snapshot().leak_report(), air, units)
     :choose_units(chosen) => {
       for unit in chosen { units.choose(unit) }
@@ -122,29 +128,33 @@ fn run(
   }
 }
 
-fn change(action: pure fn(edit TestSet) fails Refusal) -> Text {
-  live.change(action)
+fn change(kind: ChangeKind, action: pure fn(edit TestSet) fails Refusal) -> Text {
+  live.change(kind, action)
   reply.ok
 }
 
-// Returns the test set as it was at a moment when it was stable.
+// Returns the test set as it was when it became stable, unless another client interrupts first.
 fn wait_until_stable(edit connection: listener.Connection, timeout: Duration) -> TestSet {
   claim if succeeds { result.is_stable() }
 
   deadline = Clock.monotonic() + timeout
-  began = live.present()
+  wait = live.begin_wait()  // This comes before the flush, which may take long.
   connection.flush()
-  if began.set.is_stable() { return began.set }
   loop {
-    if live.present().stable_since(began.ticks) is some(set) { return set }
+    match wait.progress() {
+      :stable(set) => return set
+      :interrupted => fail Refusal.interrupted
+      :under_way => {}
+    }
+
     time_left = deadline - Clock.monotonic()
     if time_left <= 0s { fail Refusal.timeout }
 
     // A shutdown doesn't interrupt a wait, so each one is short. A client that has closed its
     // sending side may still want its answer, so that doesn't end the loop.
     if listener.is_draining() { fail listener.EndReason.draining }
-    _ = connection.wait_for(live.settled, min(time_left, 500ms), () => {
-      live.present().stable_since(began.ticks) is not none
+    _ = connection.wait_for(live.waits_ended, min(time_left, 500ms), () => {
+      wait.progress() is not :under_way
     })
   }
 }
@@ -165,14 +175,17 @@ pub fn send_goodbye(socket: net.Conn, reason: listener.EndReason) {
 
 // However full the server is, a client can still bring the hoses down.
 fn turn_away(socket: net.Conn) {
-  claim before live.change(_) { asks_for_ground returned true }
+  claim before live.change(_, _) { asks_for_ground returned true }
   claim after asks_for_ground(_) returned true { TestSet.go_to_ground called }
   claim TestSet.aim never called and TestSet.hold never called and TestSet.vent never called
   claim TestSet.set_leaks never called and TestSet.start_leak_check never called
   claim never uses TestSet.new
 
   if asks_for_ground(socket) {
-    answer = change(set => set.go_to_ground()) catch Refusal(reason) { reply.refused(reason) }
+    answer = change(:stop, set => set.go_to_ground()) catch Refusal(reason) {
+      reply.refused(reason)
+    }
+
     _ = Net.write(socket, "{answer}\n")
   }
 
