@@ -9,7 +9,7 @@ import ./live
 import ./pressure { Difference }
 import ./refusal { Refusal }
 import ./reply
-import ./simulation { ChangeKind }
+import ./simulation { ChangeKind, Simulation }
 import ./test_set { TestSet }
 import ./units { Unit, Units }
 
@@ -31,8 +31,13 @@ pub fn handle_connection(edit connection: listener.Connection, air: AirTable) {
   // Each command that has been read is run as it was read.
   claim after command.parse(_) returned request { run(request: request) called }
 
+  // Nothing that was queued behind an interrupted wait is ever run.
+  claim before run(_, _, _, _) { wait_until_stable never failed Refusal.interrupted }
+
   var units = Units.new()
   loop {
+    invariant wait_until_stable never failed Refusal.interrupted
+
     connection.mark_idle()  // A shutdown doesn't wait for a connection that is between requests.
     line = connection.read_line(max_line_size).utf8_lossy()
     if line.is_blank() { continue }
@@ -72,6 +77,7 @@ fn run(
 
   // A wait is only answered with readings, and they're stable ones.
   claim if succeeds and request is :wait(_) { reply.reading returned result }
+  claim if wait_until_stable failed Refusal.interrupted { fails Refusal.interrupted }
   claim before reply.reading(set, _, _) { request is :read_hoses or set.is_stable() }
 
   // A command makes at most one change, and only the one that it names. Venting aims at the ground.
@@ -88,6 +94,11 @@ fn run(
   claim before TestSet.set_leaks(_, static, pitot) { request == :set_leaks(static, pitot) }
   claim before TestSet.start_leak_check(_, seconds) { request == :start_leak_check(seconds) }
   claim never uses TestSet.new
+
+  // These three, and no others, interrupt waits even if the target stays the same.
+  claim before Simulation.change(_, kind, _) {
+    (kind is :stop) == (request is :hold | :go_to_ground | :vent)
+  }
 
   // Nothing stands between a client and the way down.
   claim if request is :go_to_ground { succeeds and TestSet.go_to_ground called }
@@ -135,7 +146,14 @@ fn change(kind: ChangeKind, action: pure fn(edit TestSet) fails Refusal) -> Text
 
 // Returns the test set as it was when it became stable, unless another client interrupts first.
 fn wait_until_stable(edit connection: listener.Connection, timeout: Duration) -> TestSet {
-  claim if succeeds { result.is_stable() }
+  claim if succeeds {
+    result.is_stable() and last live.Wait.progress returned :stable(result)
+  }
+
+  claim if fails Refusal.timeout { last live.Wait.progress returned :under_way }
+  claim if fails Refusal.interrupted { last live.Wait.progress returned :interrupted }
+  claim if fails Refusal(_) { fails Refusal.timeout or fails Refusal.interrupted }
+  claim live.begin_wait.calls.size == 1
 
   deadline = Clock.monotonic() + timeout
   wait = live.begin_wait()  // This comes before the flush, which may take long.
@@ -176,6 +194,7 @@ pub fn send_goodbye(socket: net.Conn, reason: listener.EndReason) {
 // However full the server is, a client can still bring the hoses down.
 fn turn_away(socket: net.Conn) {
   claim before live.change(_, _) { asks_for_ground returned true }
+  claim before Simulation.change(_, kind, _) { kind is :stop }
   claim after asks_for_ground(_) returned true { TestSet.go_to_ground called }
   claim TestSet.aim never called and TestSet.hold never called and TestSet.vent never called
   claim TestSet.set_leaks never called and TestSet.start_leak_check never called

@@ -12,10 +12,24 @@ pub data WaitId { round: Int, number: Int }
 data Round { numbers: Table<Int, ()> = Table(), progress: Progress = :under_way }
 
 pub type Waits { rounds: Table<Int, Round> = Table(), round: Int = 0, begun: Int = 0 }
+  // Only the present round is under way, and there's none after it.
+  claim every key: Int {
+    if @rounds.get(key) is some(round) {
+      key <= @round and (round.progress is :under_way) == (key == @round)
+    }
+  }
+
+  claim every key: Int {
+    if @rounds.get(key) is some(round) and round.progress is :stable(set) { set.is_stable() }
+  }
+
+  claim every id: WaitId { id.number <= @begun or @progress(id) is none }
 
 pub fn Waits.new() -> Waits { Waits {} }
 
 pub fn Waits.visit_tables(edit self, edit visitor: Visitor) {
+  claim every id: WaitId { @progress(id) == (old self).progress(id) }
+
   @rounds.visit_with_rows(edit visitor, Round.visit_tables)
 }
 
@@ -28,6 +42,9 @@ pub fn Waits.progress(self, id: WaitId) -> Progress? {
 }
 
 pub fn Waits.begin(edit self) -> WaitId {
+  claim (old self).progress(result) is none and @progress(result) == :under_way
+  claim every id: WaitId { id == result or @progress(id) == (old self).progress(id) }
+
   @begun += 1
   @rounds.get_or_insert(@round, Round {}).numbers.put(@begun, ())
   WaitId { round: @round, number: @begun }
@@ -37,6 +54,12 @@ pub fn Waits.any_under_way(self) -> Bool { @rounds.has(@round) }
 
 // Ends every wait that's under way.
 pub fn Waits.end_all(edit self, ending: Progress) {
+  proved require ending is :interrupted or (ending is :stable(set) and set.is_stable())
+  claim every id: WaitId {
+    before = (old self).progress(id)
+    @progress(id) == if before == :under_way { some(ending) } else { before }
+  }
+
   edit round = @rounds.get_to_edit(@round) else return
   round.progress = ending
   @round += 1
@@ -44,6 +67,13 @@ pub fn Waits.end_all(edit self, ending: Progress) {
 
 // This is safe to repeat, as a cleanup has to be.
 pub fn Waits.forget(edit self, id: WaitId) {
+  // That no other wait is forgotten with it is only tested, since a Table doesn't claim that
+  // `is_empty` means it has no keys.
+  claim @progress(id) is none
+  claim every other: WaitId {
+    @progress(other) is none or @progress(other) == (old self).progress(other)
+  }
+
   edit round = @rounds.get_to_edit(id.round) else return
   round.numbers.remove(id.number)
   if round.numbers.is_empty() { @rounds.remove(id.round) }
