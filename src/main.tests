@@ -269,6 +269,116 @@ test "`hold` tells every waiting client that it never got there" with scenarios 
   })
 }
 
+test "`ground` interrupts a wait that was already for the ground" with scenarios {
+  with_server(() => {
+    expect ask("a", "altitude 300") == "ok" and ask("a", "wait 60").starts_with("ok")
+    expect ask("a", "ground\nwait 600\naltitude 30000") == "ok"
+    wait(1s)
+    expect ask("b", "ground") == "ok"
+    expect_interrupted("a")
+    wait(6s)
+    expect field(ask("b", "target"), "altitude") == "0.0ft"
+  })
+}
+
+test "the same target, a refusal, a leak or a look doesn't interrupt a wait" with scenarios {
+  with_server(() => {
+    expect ask("a", "goto 1000 0\nwait 60") == "ok"
+    wait(1s)
+    expect ask("b", "goto 1000 0") == "ok"
+    expect ask("b", "altitude 60000").starts_with("error static-limit")
+    expect ask("b", "vent").starts_with("error not-near-ground")
+    expect ask("b", "leak static 1") == "ok"
+    expect ask("b", "units m").starts_with("ok") and ask("b", "read").starts_with("ok")
+    arrived = "ok state=stable altitude=1000.0ft airspeed=0.0kt static=97716.600Pa "
+      + "pitot=97716.600Pa difference=0.000Pa"
+    expect exchange("a", "", 1) == [arrived] and ask("a", "read") == arrived
+  })
+}
+
+test "a new target interrupts a wait, even if it's changed back at once" with scenarios {
+  with_server(() => {
+    expect ask("a", "altitude 1000\nwait 60") == "ok"
+    wait(1s)
+    expect exchange("b", "altitude 2000\naltitude 1000\n", 2) == ["ok", "ok"]
+    expect_interrupted("a")
+    expect field(ask("b", "target"), "altitude") == "1000.0ft"
+  })
+}
+
+test "`ground` interrupts a wait for a leak check, and cancels the check" with scenarios {
+  with_server(() => {
+    fly_to("100 0")
+    expect ask("a", "check 60\nwait 120\naltitude 5000") == "ok"
+    wait(1s)
+    expect ask("b", "ground") == "ok"
+    expect_interrupted("a")
+    expect ask("b", "report").starts_with("error check-canceled")
+    expect field(ask("b", "target"), "altitude") == "0.0ft"
+  })
+}
+
+test "a script that's left undisturbed runs to its end, past a timeout" with scenarios {
+  with_server(() => {
+    answers = exchange("a", "altitude 100\nwait 0\nwait 60\nground\nwait 60\nvent\n", 6)
+    expect answers.size == 6 and [answers[0], answers[3], answers[5]] == ["ok", "ok", "ok"]
+    expect answers[1].starts_with("error timeout")
+    expect answers[2].starts_with("ok state=stable altitude=100.0ft")
+    expect answers[4].starts_with("ok state=stable altitude=0.0ft")
+  })
+}
+
+test "a connection that isn't waiting is left alone" with scenarios {
+  with_server(() => {
+    expect ask("a", "altitude 1000") == "ok" and ask("a", "wait 1").starts_with("error timeout")
+    expect ask("b", "ground") == "ok"
+    expect ask("a", "wait 60").starts_with("ok state=stable altitude=0.0ft")
+  })
+}
+
+// The network holds the replies to the first 400 reads, but not to the rest. So the server begins
+// the last wait, but is stuck sending until the client reads on, and can't look at how it ends.
+fn wait_without_reading(connection: Str) {
+  reads = "read\n".repeat(400)
+  script = "altitude 300\nwait 1\n{reads}wait 0\n{reads}wait 600\naltitude 30000"
+  expect ask(connection, script) == "ok"
+  wait(1500ms)
+}
+
+const unread_count = 802  // the replies that come before the last wait's
+
+test "a client that's slow to read is interrupted, whatever has settled since" with scenarios {
+  with_server(() => {
+    wait_without_reading("a")
+    expect ask("b", "ground") == "ok" and ask("b", "wait 60").starts_with("ok")
+    rest = write_bytes_until("a", "", 1s, so_far => so_far.is_closed())
+    lines = rest.bytes().utf8_lossy().lines()
+    expect lines.size == unread_count + 1 and rest.is_closed()
+    expect lines[unread_count].starts_with("error interrupted ")
+    expect field(ask("b", "target"), "altitude") == "0.0ft"
+  })
+}
+
+test "a client that's slow to read gets its own readings, if they came first" with scenarios {
+  with_server(() => {
+    wait_without_reading("a")
+    arrived = ask("b", "wait 60")
+    expect arrived.starts_with("ok state=stable altitude=300.0ft")
+    expect ask("b", "ground") == "ok" and ask("b", "wait 60").starts_with("ok")
+    expect field(ask("b", "target"), "altitude") == "0.0ft"  // So the server is still stuck.
+    expect exchange("a", "", unread_count + 2).last_items(2) == [arrived, "ok"]
+  })
+}
+
+test "readings that became stable during a stall come before a `ground` in it" with scenarios {
+  with_server(() => {
+    expect ask("a", "altitude 1000\nwait 60") == "ok" and ask("b", "read").starts_with("ok")
+    stall(30s)
+    expect ask("b", "ground") == "ok"
+    expect exchange("a", "", 1)[0].starts_with("ok state=stable altitude=1000.0ft")
+  })
+}
+
 // A script rests at one target, and then waits after a command that unsettles the readings.
 table Script    | rests_at: Str | command: Str {
   climbing      | "0 0"         | "altitude 1000"
@@ -632,6 +742,21 @@ test "whoever fills the server, a newcomer can bring the hoses to the ground" wi
 
     expect ask("newcomer", "ground").starts_with("ok\n")
     expect ask("a", "wait 60").starts_with("ok state=stable altitude=0.0ft airspeed=0.0kt")
+  })
+}
+
+test "a full server's `ground` interrupts every wait, and frees their places" with scenarios {
+  with_small_server(() => {
+    fly_to("1000 0")
+    expect ask("a", "ground\nwait 600\naltitude 30000") == "ok"
+    occupy("waiting", :waiting)
+    occupy("gone", :gone_while_waiting)
+    expect ask("newcomer", "ground") == "ok\nerror server-full"
+    expect_interrupted("a")
+    expect_interrupted("waiting")
+    for i in 0..places { occupy("occupant-{i}", :idle) }
+    wait(20s)
+    expect field(ask("occupant-0", "target"), "altitude") == "0.0ft"
   })
 }
 

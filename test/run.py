@@ -6,6 +6,7 @@ import resource
 import signal
 import socket
 import subprocess
+import threading
 import time
 
 PORT = int(os.environ["PORT"])
@@ -86,6 +87,41 @@ def run_session():
     pilot.ask("read", "ok state=vented altitude=0.0ft airspeed=0.0kt")
 
 
+def run_interruptions():
+    # A script that has closed its sending side runs to its end, if it's left alone.
+    script = Client()
+    script.send("altitude 100\nwait 0\nwait 60\nground\nwait 60\nvent")
+    script.socket.shutdown(socket.SHUT_WR)
+    stable = "ok state=stable altitude="
+    for start in ["ok\n", "error timeout", f"{stable}100.0ft", "ok\n", f"{stable}0.0ft", "ok\n"]:
+        script.expect(start)
+
+    # This leak stalls the ramp. Of the scripts that wait, a third stay, a third close their sending
+    # side and a third are killed. One more has queued far more than the sockets hold.
+    pilot = Client()
+    pilot.ask("leak static 60000")
+    *scripts, flooder = [Client() for _ in range(151)]
+    for script in [*scripts, flooder]:
+        script.ask("altitude 30000\nwait 600\naltitude 20000")
+    for script in scripts[50:100]:
+        script.socket.shutdown(socket.SHUT_WR)
+    for script in scripts[100:]:
+        script.close()
+    flood = threading.Thread(target=flooder.send, args=["altitude 20000\n" * 2_000_000])
+    flood.start()
+    time.sleep(0.5)
+
+    pilot.ask("ground")
+    flood.join()
+    for script in [*scripts[:100], flooder]:
+        script.expect("error interrupted ")
+        assert script.lines.readline() == ""
+        script.close()
+    pilot.ask("wait 20", "ok state=stable altitude=0.0ft airspeed=0.0kt")
+    pilot.ask("leak static 0")
+    pilot.ask("vent")
+
+
 def run_stall(server):
     pilot = Client()
 
@@ -129,6 +165,7 @@ def run_full():
 
     Client().ask("ground")
     pilot.ask("wait 20", "ok state=stable altitude=0.0ft airspeed=0.0kt")
+    Client().ask("read")  # The interrupted waits have given up their places.
 
 
 write_files()
@@ -142,6 +179,7 @@ server = subprocess.Popen(
 try:
     assert server.stdout.readline().startswith("listening on")
     run_session()
+    run_interruptions()
     run_stall(server)
     run_full()
     server.terminate()
