@@ -28,6 +28,7 @@ SPEC.md is a brief, so these were decided here. The owner may want them otherwis
 - An interrupted client that has stopped reading its replies gets the error when it reads on. It keeps its place until then, or until it has read nothing for a minute.
 - Asking for the present target again doesn't restart the settling time.
 - If the machine stalls, the simulation makes up the ticks that it missed, so that it keeps real time. It does that before it takes any command that arrived meanwhile.
+- `units` reads all of its words. If one isn't a unit, the command is refused and changes nothing, and of two units of one kind the later wins.
 - Numbers have at most three decimal places. One in other units is rounded to 0.001 ft or kt before the table is read.
 - Pressures and rates in the files go up to 1,000,000, and a rate is at least 1 Pa/s. A wait or a check lasts a day at most, and a leak is at most 60,000% a minute, which empties a hose in one tick.
 - A connection is closed after an hour without a command, a minute of silence partway through a line, or a line of over 1024 bytes. A shutdown closes a waiting client's connection without an answer.

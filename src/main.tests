@@ -622,6 +622,25 @@ test "each connection types and reads in its own units" with scenarios {
   })
 }
 
+test "a fourth word of `units` counts" with scenarios {
+  with_server(() => {
+    expect ask("a", "units m km/h hPa furlongs").starts_with("error usage")
+    expect ask("a", "units") == "ok altitude=ft airspeed=kt pressure=Pa"
+    expect ask("a", "units m km/h hPa inHg") == "ok altitude=m airspeed=km/h pressure=inHg"
+  })
+}
+
+test "every word of `units` counts, up to the last that fits on a line" with scenarios {
+  with_server(() => {
+    for count in 0..=508 {
+      earlier = "units{" m".repeat(count)}"
+      expect ask("a", "{earlier} ft") == "ok altitude=ft airspeed=kt pressure=Pa"
+      expect ask("a", "{earlier} yd").starts_with("error usage")
+      expect ask("a", "units") == "ok altitude=ft airspeed=kt pressure=Pa"
+    }
+  })
+}
+
 test "targets, refusals and reports are in the connection's units too" with scenarios {
   with_server(() => {
     expect ask("a", "units m mph inHg").starts_with("ok")
