@@ -1,12 +1,7 @@
 # Notes
 
 ## Open questions
-SPEC.md is a brief, so these were decided here. The owner may want them otherwise.
-- **Should the vent keep to the instrument's rates?** Here it evens out the hoses at once, however wide the bench's vent window is. On the example bench, the difference can jump by 100 Pa, where a tick may move it 25 Pa. The alternatives are to bleed off at those rates, or to refuse a wide window.
-- **Is 0.6 Pa/min fine enough for a leak check?** A leak is rounded to a whole count in each tick, so one under 0.3 Pa/min reads as 0, however long the check. The alternative is to carry the fractions from tick to tick.
-- **What if a leak is stronger than the pump?** Then the difference couldn't be kept within its limits. So a ramp stalls where the leak matches the pump, and a leak that the pump couldn't hold at the present pressures can't be switched on.
-- **Do the instrument's limits hold outside a ramp?** The brief only asks for ramps. Here they hold in a leak check too, which is abandoned before it would break one.
-- **Whose are the display units?** Each connection has its own, so that one script can't change what another's numbers mean. All else is shared, and nobody signs in.
+- **Should an interrupted client that isn't reading lose its place at once?** If its earlier replies have filled the network's buffers, `error interrupted` can't be sent within a second. Here it gets the error when it reads on, and keeps its place until then, or until it has read nothing for a minute. Nothing that it queued runs either way. The alternative is to cut it off, which would cost a slow reader its error line.
 
 ## Rules that must always hold
 1. The pressure difference between the hoses stays within the instrument's limits, and so does the static pressure.
@@ -20,12 +15,16 @@ SPEC.md is a brief, so these were decided here. The owner may want them otherwis
 9. A `wait` only answers `ok` with stable readings at the target that stood when it began.
 
 ## Other rules
+- The vent evens out the hoses at once. The bench's vent window is the step that its owner accepts.
+- A leak is rounded to a whole count in each tick, so one under 0.3 Pa/min reads as 0, however long the check.
+- A ramp stalls where a leak matches the pump, and a leak that the pump couldn't hold at the present pressures is refused.
+- The instrument's limits hold in a leak check too, which is abandoned before it would break one.
+- Each connection has its own units. All else is shared, and nobody signs in.
 - A target command closes the vent, even if it asks for ground pressure. `hold` and `ground` leave an open vent open.
 - A leak stays as it was set until the next `leak` for that hose, and a check's outcome stays until the next check begins. A new target, a landing and the vent change neither.
 - A ramp or a leak check carries on when its client disconnects. Nothing is saved, so a restart begins vented, and already at rest.
 - The commands behind a `wait` that isn't interrupted still run once their client has closed the connection, so that `nc -N HOST PORT < script` works. The rest are dropped once a reply can't be delivered, so a killed script's closing `ground` may never run.
 - A wait whose time is up can still be interrupted until the server has noticed that, as after a stall. So what's behind it never runs after the `ground` that it raced with.
-- An interrupted client that has stopped reading its replies gets the error when it reads on. It keeps its place until then, or until it has read nothing for a minute.
 - Asking for the present target again doesn't restart the settling time.
 - If the machine stalls, the simulation makes up the ticks that it missed, so that it keeps real time. It does that before it takes any command that arrived meanwhile.
 - `units` reads all of its words. If one isn't a unit, the command is refused and changes nothing, and of two units of one kind the later wins.
