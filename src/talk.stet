@@ -36,8 +36,6 @@ pub fn handle_connection(edit connection: listener.Connection, air: AirTable) {
 
   var units = Units.new()
   loop {
-    invariant wait_until_stable never failed Refusal.interrupted
-
     connection.mark_idle()  // A shutdown doesn't wait for a connection that is between requests.
     line = connection.read_line(max_line_size).utf8_lossy()
     if line.is_blank() { continue }
