@@ -11,6 +11,7 @@ pub type Seconds = Int where 0 <= it <= 86_400
 pub type Command =
   | read_hoses
   | read_target
+  | read_trend
   | aim(altitude: Amount?, airspeed: Amount?)
   | hold
   | go_to_ground
@@ -26,6 +27,7 @@ pub type BadLine = unknown_command | bad_arguments(usage: Text)
 table Verb | usage: Str {
   read     | "read"
   target   | "target"
+  trend    | "trend"
   goto     | "goto ALTITUDE AIRSPEED"
   altitude | "altitude ALTITUDE"
   airspeed | "airspeed AIRSPEED"
@@ -50,6 +52,7 @@ fn with_arguments(verb: Verb, arguments: [Str]) -> Command? {
   match (verb, arguments) {
     (:read, []) => :read_hoses
     (:target, []) => :read_target
+    (:trend, []) => :read_trend
     (:goto, [altitude, airspeed]) => :aim(try Amount.read(altitude), try Amount.read(airspeed))
     (:altitude, [altitude]) => :aim(try Amount.read(altitude), none)
     (:airspeed, [airspeed]) => :aim(none, try Amount.read(airspeed))

@@ -28,6 +28,12 @@ pub fn target(set: TestSet, air: AirTable, units: Units) -> Text {
   "ok {describe(Figures.of(set.target, air), units)}"
 }
 
+// Gives each figure's change per minute, over the last second.
+pub fn trend(set: TestSet, air: AirTable, units: Units) -> Text {
+  rates = Figures.of(set.hoses_a_second_ago(), air).rates_to(Figures.of(set.hoses, air), 1)
+  "ok {describe(rates, units, suffix: "/min")}"
+}
+
 // Gives each figure's change per minute, over the whole check.
 pub fn leak_report(report: Report, air: AirTable, units: Units) -> Text {
   rates = Figures.of(report.start, air).rates_to(Figures.of(report.end, air), report.seconds)

@@ -70,6 +70,8 @@ fn run(
     live.change never called
   }
 
+  claim if request is :read_trend { live.change never called }
+
   // Nothing else changes this connection's units.
   claim if request is not :choose_units(_) { units == old units }
 
@@ -116,6 +118,7 @@ fn run(
   match request {
     :read_hoses => reply.reading(live.snapshot(), air, units)
     :read_target => reply.target(live.snapshot(), air, units)
+    :read_trend => reply.trend(live.snapshot(), air, units)
     :aim(altitude, airspeed) => {
       static = pressure_for(air.altitude, units.altitude, altitude)
       difference = pressure_for(air.airspeed, units.airspeed, airspeed)

@@ -1,4 +1,5 @@
 // The state of the test set, and its rules. Nothing here waits or reads a clock.
+import arrays
 import ./bench { Bench }
 import ./leak { Leak, Leaks }
 import ./leak_check { Length, Outcome, Progress, Report, drifted, is_too_sudden }
@@ -17,6 +18,7 @@ pub type TestSet {
   pub readonly hoses: Hoses,
   pub readonly target: Hoses,
   pub readonly leaks: Leaks,
+  recent: [Hoses; tick.per_second],  // the hoses as each of the latest ticks began, newest first
   mode: Mode = :vented,
   last_check: Outcome? = none,
   rested_ticks: Int = settling_ticks,  // how long the hoses have been on target, up to that limit
@@ -27,6 +29,7 @@ pub type TestSet {
   claim ramp.can_hold(@bench, @leaks, @hoses)
   claim every method { @bench == old @bench }
   claim every method except [tick, vent] { @hoses == old @hoses }
+  claim every method except [tick] { @recent == old @recent }
   claim every method except [set_leaks] { @leaks == old @leaks }
   claim every method except [aim, hold, go_to_ground, vent, steer] { @target == old @target }
 
@@ -97,8 +100,11 @@ spec fn is_near_ground(bench: Bench, hoses: Hoses) -> Bool {
 pub fn TestSet.new(bench: Bench) -> TestSet {
   claim result.bench == bench and result.leaks == bench.first_leaks
   claim result.mode is :vented and result.last_check is none and result.is_stable()
+  claim every hoses in result.recent { hoses == result.hoses }
 
-  TestSet { bench, hoses: bench.at_ground(), target: bench.at_ground(), leaks: bench.first_leaks }
+  ground = bench.at_ground()
+  recent = [ground; tick.per_second]
+  TestSet { bench, hoses: ground, target: ground, leaks: bench.first_leaks, recent }
 }
 
 pub fn TestSet.status(self) -> Status {
@@ -119,6 +125,12 @@ pub fn TestSet.is_stable(self) -> Bool {
   claim result == (@hoses == @target and @rested_ticks >= 2 * tick.per_second)
 
   @rested_ticks == settling_ticks
+}
+
+pub fn TestSet.hoses_a_second_ago(self) -> Hoses {
+  claim result == @recent[9]
+
+  @recent[tick.per_second - 1]
 }
 
 // Returns the limit that these pressures would break, if there is one.
@@ -269,6 +281,7 @@ pub fn TestSet.tick(edit self) {
     ramp.is_full_speed(@bench, @leaks, old @hoses, @hoses, @target)
   }
 
+  claim @recent[0] == old @hoses and every i in 1..10 { @recent[i] == (old @recent)[i - 1] }
   claim @rested_ticks <= old @rested_ticks + 1
 
   // Outside a leak check, every tick on target counts toward stable readings.
@@ -287,6 +300,7 @@ pub fn TestSet.tick(edit self) {
     @mode == old @mode and @last_check == old @last_check
   }
 
+  @recent = arrays.filled_by(i => if i == 0 { @hoses } else { @recent[i - 1] })
   if @mode is :sealed(Progress { seconds, ticks }) {
     next = drifted(@bench, @leaks, @hoses)
     if not would_harm(@bench, @hoses, next) {

@@ -43,6 +43,15 @@ test "a leak check is abandoned if the leak is faster than the instrument allows
   expect set.hoses == set.target
 }
 
+test "a second ago is ten ticks ago, and the time before the start was spent at rest" {
+  var set = TestSet.new(example_bench())
+  set.aim(21_325, 0)
+  for ticks in 0..30 {
+    expect set.hoses_a_second_ago().static == 101_325 - Pressure(40) * max(ticks - 10, 0)
+    set.tick()
+  }
+}
+
 type SomeStatic = Pressure where 10_000 <= it <= 107_000
 type SomeDifference = Difference where -300 <= it <= 37_000
 type PumpRate = Pressure where 100 <= it <= 2000
