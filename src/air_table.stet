@@ -1,6 +1,6 @@
 // The operator's table, which says what pressure stands for each altitude and each airspeed.
 import csv
-import ./curve { Curve, Point }
+import ./curve { Curve, Fraction, Point }
 import ./pressure { Difference, Pascals }
 
 // An altitude in feet, or an airspeed in knots.
@@ -76,3 +76,6 @@ pub fn Scale.pressure_for(self, amount: Amount) -> Difference? {
 pub fn Scale.amount_at(self, pressure: Pascals) -> Amount? {
   Amount.units(try @to_amount.y_at(pressure.units))
 }
+
+// In thousandths of a foot or a knot, and unrounded. Off the table, it's that of the nearer end.
+pub fn Scale.exact_amount_at(self, counts: Int) -> Fraction { @to_amount.exact_y_at(counts) }

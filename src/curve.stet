@@ -37,8 +37,34 @@ pub fn Curve.y_at(self, x: Int) -> Coordinate? {
     any i in 1..@points.size { is_on_segment(@points[i - 1], @points[i], x, y) }
   }
 
+  if x < @points[0].x or x > @points[@points.size - 1].x { return none }
+  end = @segment_end(x)
+  interpolate(@points[end - 1], @points[end], x)
+}
+
+// A number that hasn't been rounded.
+pub data Fraction { numerator: Int, denominator: Int }
+  where -2_000_000_000_000_000_000 <= numerator <= 2_000_000_000_000_000_000,
+    1 <= denominator <= 2_000_000_000
+
+// This is for measuring how far y moves, so beyond the curve's ends it stays level.
+pub fn Curve.exact_y_at(self, x: Int) -> Fraction {
+  within = x.clamp(@points[0].x, @points[@points.size - 1].x)
+  end = @segment_end(within)
+  left = @points[end - 1]
+  right = @points[end]
+  Fraction {
+    numerator: left.y * (right.x - within) + right.y * (within - left.x),
+    denominator: right.x - left.x,
+  }
+}
+
+// Returns the index of the point that ends a segment with this x on it.
+fn Curve.segment_end(self, x: Int) -> Int {
+  proved require @points[0].x <= x <= @points[@points.size - 1].x
+  claim 1 <= result < @points.size and @points[result - 1].x <= x <= @points[result].x
+
   var low = 0, high = @points.size - 1
-  if x < @points[low].x or x > @points[high].x { return none }
   while high - low > 1 {
     // The search keeps x between these two points, until they're neighbors.
     invariant 0 <= low < high < @points.size and @points[low].x <= x <= @points[high].x
@@ -47,7 +73,7 @@ pub fn Curve.y_at(self, x: Int) -> Coordinate? {
     if @points[middle].x <= x { low = middle } else { high = middle }
   }
 
-  interpolate(@points[low], @points[high], x)
+  high
 }
 
 fn interpolate(left: Point, right: Point, x: Int) -> Coordinate {
@@ -65,4 +91,13 @@ test "a curve passes through its points, and stops at its ends" {
   for point in points { expect curve.y_at(point.x) == point.y }
   expect curve.y_at(-4) == 40 and curve.y_at(1) == 1 and curve.y_at(2) == 1
   expect curve.y_at(-11) is none and curve.y_at(4) is none
+}
+
+test "an exact y isn't rounded, and is level beyond the ends" {
+  points = [Point { x: 0, y: 10 }, Point { x: 3, y: 12 }, Point { x: 4, y: 20 }]
+  curve = Curve.through(points) else panic("the points go right")
+  for (x, thirds) in [(-5, 30), (0, 30), (1, 32), (2, 34), (3, 36), (4, 60), (9, 60)] {
+    y = curve.exact_y_at(x)
+    expect 3 * y.numerator == thirds * y.denominator
+  }
 }

@@ -8,6 +8,11 @@ import ./leak { Leaks, drift, drift_is_gradual }
 import ./pressure { Hoses, Pascals }
 import ./tick
 
+// A fraction of the way from the hoses to their target.
+pub data Share { part: Int, whole: Int } where 1 <= part <= whole <= 2_000_000_000
+
+pub const whole_way: Share = Share { part: 1, whole: 1 }
+
 spec fn is_between(from: Pascals, at: Pascals, to: Pascals) -> Bool {
   from <= at <= to or to <= at <= from
 }
