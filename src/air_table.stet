@@ -9,9 +9,9 @@ pub type Amount = Decimal(3)
 type TableAmount = Amount where -1_000_000 <= it <= 1_000_000
 
 // An altitude is a static pressure, and an airspeed is a difference between the hoses.
-table Quantity | trend: Str {
-  altitude     | "fall"
-  airspeed     | "rise"
+pub table Quantity | trend: Str {
+  altitude         | "fall"
+  airspeed         | "rise"
 }
 
 Quantity is csv.Csv

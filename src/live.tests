@@ -1,8 +1,10 @@
 // After a stall, a connection may run before the clock does. These tests have no clock task at all.
 import sim
-import ./examples { example_bench }
+import ./examples { example_bench, example_table }
 
-with Live = shared_state.new(Simulation.new(TestSet.new(example_bench()), Clock.monotonic()))
+with Live = shared_state.new(
+  Simulation.new(TestSet.new(example_bench()), Frozen.of(example_table()), Clock.monotonic())
+)
 
 test "a reading makes up the missed ticks first" {
   change(:other, set => set.aim(21_325, 0))

@@ -43,14 +43,15 @@ fn serve(listener_options: listener.Options) {
   options = cli.read<Options>("air-data-test-set")
   address = options.listen
   set = TestSet.new(settings.json_file<Bench>(options.bench.path()))
-  air = load_table(options.air_table)
-  with Live = shared_state.new(Simulation.new(set, Clock.monotonic()), Simulation.visit_tables) {
+  air = Frozen.of(load_table(options.air_table))
+  simulation = Simulation.new(set, air, Clock.monotonic())
+  with Live = shared_state.new(simulation, Simulation.visit_tables) {
     has_listened = listener.serve(
       address.host,
       address.port,
       listener_options,
       port => Console.line("listening on {address.line_with_port(port)}"),
-      connection => talk.handle_connection(edit connection, air),
+      connection => talk.handle_connection(edit connection, air.value),
       talk.send_goodbye,
       background: live.run_clock,
     )

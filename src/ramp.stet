@@ -13,6 +13,11 @@ pub data Share { part: Int, whole: Int } where 1 <= part <= whole <= 2_000_000_0
 
 pub const whole_way: Share = Share { part: 1, whole: 1 }
 
+// This is rounded toward zero.
+fn Share.of(self, counts: Int) -> Int { counts * @part / @whole }
+
+fn Share.fits(self, counts: Int, limit: Int) -> Bool { counts.abs() * @part <= limit * @whole }
+
 spec fn is_between(from: Pascals, at: Pascals, to: Pascals) -> Bool {
   from <= at <= to or to <= at <= from
 }
@@ -99,8 +104,9 @@ pub fn can_hold(bench: Bench, leaks: Leaks, hoses: Hoses) -> Bool {
     and drift(leaks.pitot, hoses.pitot, bench.ground).abs() <= per_tick(bench.pump.pitot_rate)
 }
 
-// Returns where the hoses are one tick later. A ramp stalls before a leak can beat the pump.
-pub fn step(bench: Bench, leaks: Leaks, from: Hoses, to: Hoses) -> Hoses {
+// Returns where the hoses are one tick later, having gone no more than `most` of the way. A ramp
+// stalls before a leak can beat the pump.
+pub fn step(bench: Bench, leaks: Leaks, from: Hoses, to: Hoses, most: Share = whole_way) -> Hoses {
   proved require can_hold(bench, leaks, from)
   claim can_hold(bench, leaks, result)
   claim never panics
@@ -134,7 +140,7 @@ pub fn step(bench: Bench, leaks: Leaks, from: Hoses, to: Hoses) -> Hoses {
     if ticks >= 1 and could_arrive(bench, leaks, from, to, ticks) { pace.covers(from, to, ticks) }
   }
 
-  next = along_line(from, to, pace)
+  next = along_line(from, to, pace, most)
   proof drift_is_gradual(leaks.static, from.static, next.static, bench.ground)
   proof drift_is_gradual(leaks.pitot, from.pitot, next.pitot, bench.ground)
   next
@@ -150,8 +156,9 @@ spec fn Pace.covers(self, from: Hoses, to: Hoses, ticks: Int) -> Bool {
     and (to.difference() - from.difference()).units.abs() <= ticks * @difference
 }
 
-// Divides the way to the target into as few equal steps as the pace allows, and takes the first.
-fn along_line(from: Hoses, to: Hoses, pace: Pace) -> Hoses {
+// Goes `most` of the way, if the pace allows that. Otherwise divides the way into as few equal
+// steps as it does allow, and takes the first.
+fn along_line(from: Hoses, to: Hoses, pace: Pace, most: Share) -> Hoses {
   claim never panics
   claim (result.static - from.static).units.abs() <= pace.static
   claim (result.pitot - from.pitot).units.abs() <= pace.pitot
@@ -178,9 +185,14 @@ fn along_line(from: Hoses, to: Hoses, pace: Pace) -> Hoses {
   proof fewer_shares_are_larger(static_left, ticks)
   proof fewer_shares_are_larger(difference_left, ticks)
 
+  is_allowed = most.fits(static_left, pace.static)
+    and most.fits(difference_left, pace.difference)
+    and most.fits(static_left + difference_left, pace.pitot)
+  share = if is_allowed { most } else { Share { part: 1, whole: ticks } }
+
   // The pitot hose takes the rounding, so that the difference never moves backward by a count.
-  static_step = static_left / ticks
-  pitot_step = static_step + difference_left / ticks
+  static_step = share.of(static_left)
+  pitot_step = static_step + share.of(difference_left)
   Hoses {
     static: from.static + Pascals.units(static_step),
     pitot: from.pitot + Pascals.units(pitot_step),

@@ -1,12 +1,12 @@
 import ./air_table
-import ./examples { table_file }
+import ./examples { example_table }
 
 fn counts_at(rate: PerMinute, scale: Scale, from: Difference, to: Difference) -> Int {
   share_at(rate, scale, from, to).part
 }
 
 test "a rate is in feet or knots at every height and speed, and is rounded up to a count" {
-  air = air_table.parse(table_file)
+  air = example_table()
   expect counts_at(600, air.altitude, 101_325, 20_000) == 3609  // A foot is 3.6084 Pa here.
   expect counts_at(600, air.altitude, 101_325, 105_000) == 3716
   expect counts_at(600, air.altitude, 23_842.3, 20_000) == 1113
@@ -18,13 +18,13 @@ test "a rate is in feet or knots at every height and speed, and is rounded up to
 }
 
 test "a tick can cross many rows" {
-  air = air_table.parse(table_file)
+  air = example_table()
   expect counts_at(60_000, air.airspeed, 8.1, 30_000) == 1_802_650 - 8100  // from 5 kt to 105 kt
   expect counts_at(60_000, air.airspeed, 1802.65, 0) == 1_802_650 - 8100
 }
 
 test "the part of a move that's off the table is free" {
-  scale = air_table.parse(table_file).airspeed
+  scale = example_table().airspeed
   expect share_at(1, scale, -200, -1) == Share { part: 199_000, whole: 199_000 }
   expect counts_at(600, scale, -200, 100) == 200_000 + 1620
   expect counts_at(600, scale, 1.619, -200) == 1619 + 200_000
@@ -33,7 +33,7 @@ test "the part of a move that's off the table is free" {
 }
 
 test "the tighter rate sets the share" {
-  air = air_table.parse(table_file)
+  air = example_table()
   from = Hoses { static: 101_325, pitot: 101_325 }
   to = Hoses { static: 101_144.58, pitot: 101_160.78 }  // 50 ft and 10 kt
   climb = Share { part: 3609, whole: 180_420 }

@@ -1,5 +1,6 @@
 // The test set on a clock. Ticks are counted from the start, so a late one never delays the rest.
 import shared_state { Visitor }
+import ./air_table { AirTable }
 import ./refusal { Refusal }
 import ./test_set { TestSet }
 import ./tick
@@ -7,6 +8,7 @@ import ./waits { Progress, WaitId, Waits }
 
 pub type Simulation {
   pub readonly set: TestSet,
+  air: Frozen<AirTable>,  // Each change copies these fields, and a table can be large.
   started: MonotonicTime,
   pub readonly ticks: Int = 0,  // how many have run
   pub readonly waits: Waits = Waits.new(),
@@ -47,10 +49,10 @@ spec fn all_became(before: Waits, after: Waits, progress: Progress) -> Bool {
 // target stays the same. Any other command only does so by changing the target.
 pub type ChangeKind = stop | other
 
-pub fn Simulation.new(set: TestSet, now: MonotonicTime) -> Simulation {
+pub fn Simulation.new(set: TestSet, air: Frozen<AirTable>, now: MonotonicTime) -> Simulation {
   claim result.set == set and result.started == now and result.ticks == 0
 
-  Simulation { set, started: now }
+  Simulation { set, air, started: now }
 }
 
 pub fn Simulation.visit_tables(edit self, edit visitor: Visitor) {
@@ -79,7 +81,7 @@ pub fn Simulation.advance_to(edit self, now: MonotonicTime) {
 
   if not @is_behind(now) { return }
   while @is_behind(now) {
-    @set.tick()
+    @set.tick(@air.value)
     @ticks += 1
   }
 

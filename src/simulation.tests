@@ -1,8 +1,12 @@
-import ./examples { example_bench }
+import ./examples { example_bench, example_table }
+
+fn simulation_from(started: MonotonicTime) -> Simulation {
+  Simulation.new(TestSet.new(example_bench()), Frozen.of(example_table()), started)
+}
 
 test "ticks keep to the time since the start, however unevenly they're run" (gaps_ms: List<u16>) {
   started = Clock.monotonic()
-  var simulation = Simulation.new(TestSet.new(example_bench()), started), elapsed_ms = 0
+  var simulation = simulation_from(started), elapsed_ms = 0
   simulation.change(:other, set => set.aim(21_325, 0))  // This is 2000 ticks of 40 Pa.
   for gap_ms in gaps_ms {
     elapsed_ms += gap_ms
@@ -15,7 +19,7 @@ test "ticks keep to the time since the start, however unevenly they're run" (gap
 
 test "stable readings are only kept for the waits that began before them" {
   started = Clock.monotonic()
-  var simulation = Simulation.new(TestSet.new(example_bench()), started)
+  var simulation = simulation_from(started)
   simulation.change(:other, set => set.aim(101_300, 0))
   before = simulation.begin_wait()
   simulation.advance_to(started + 3s)

@@ -1,10 +1,12 @@
 // The state of the test set, and its rules. Nothing here waits or reads a clock.
 import arrays
+import ./air_table { AirTable, Quantity }
 import ./bench { Bench }
 import ./leak { Leak, Leaks }
 import ./leak_check { Length, Outcome, Progress, Report, drifted, is_too_sudden }
 import ./pressure { Difference, Hoses, Pressure }
 import ./ramp
+import ./rates { PerMinute, Rates }
 import ./refusal { Refusal }
 import ./tick
 
@@ -19,6 +21,8 @@ pub type TestSet {
   pub readonly target: Hoses,
   pub readonly leaks: Leaks,
   recent: [Hoses; tick.per_second],  // the hoses as each of the latest ticks began, newest first
+  pub readonly rates: Rates = Rates {},
+  ignores_rates: Bool = false,  // from `ground` until the target next changes
   mode: Mode = :vented,
   last_check: Outcome? = none,
   rested_ticks: Int = settling_ticks,  // how long the hoses have been on target, up to that limit
@@ -185,7 +189,7 @@ pub fn TestSet.hold(edit self) {
   @steer(@hoses)
 }
 
-// Starts a ramp to ground pressure, which is never refused.
+// Starts a ramp to ground pressure, which is never refused, and which no rate slows.
 pub fn TestSet.go_to_ground(edit self) {
   claim never panics
   claim @target.static == @bench.ground and @target.pitot == @bench.ground
@@ -194,6 +198,7 @@ pub fn TestSet.go_to_ground(edit self) {
 
   @cut_check_short(:canceled)
   @steer(@bench.at_ground())
+  @ignores_rates = true
 }
 
 // Opens both hoses to the air, which evens out what little pressure is left at once.
@@ -213,8 +218,18 @@ fn TestSet.steer(edit self, target: Hoses) {
   proved require is_allowed(@bench, target.static.units, target.pitot.units)
   proved require @mode is :pumping or target == @target
 
-  if target != @target { @rested_ticks = 0 }
+  if target == @target { return }
   @target = target
+  @rested_ticks = 0
+  @ignores_rates = false
+}
+
+// A rate that's none is removed.
+pub fn TestSet.set_rate(edit self, quantity: Quantity, rate: PerMinute?) {
+  match quantity {
+    :altitude => @rates.altitude = rate
+    :airspeed => @rates.airspeed = rate
+  }
 }
 
 // A leak that's none stays as it is.
@@ -271,7 +286,7 @@ fn TestSet.cut_check_short(edit self, outcome: Outcome) {
 }
 
 // Moves the simulation on by one tick.
-pub fn TestSet.tick(edit self) {
+pub fn TestSet.tick(edit self, air: AirTable) {
   claim never panics
   claim @target == old @target
   claim ramp.is_gentle(@bench, old @hoses, @hoses)
@@ -319,7 +334,8 @@ pub fn TestSet.tick(edit self) {
   }
 
   if @hoses == @target { @rested_ticks = min(@rested_ticks + 1, settling_ticks) }
-  @hoses = ramp.step(@bench, @leaks, @hoses, @target)
+  most = if @ignores_rates { ramp.whole_way } else { @rates.share(air, @hoses, @target) }
+  @hoses = ramp.step(@bench, @leaks, @hoses, @target, most)
 }
 
 fn would_harm(bench: Bench, from: Hoses, to: Hoses) -> Bool {

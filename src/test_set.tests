@@ -1,7 +1,9 @@
-import ./examples { example_bench }
+import ./examples { example_bench, example_table }
+
+const air: AirTable = example_table()
 
 fn TestSet.settle(edit self) {
-  while not @is_stable() { @tick() }
+  while not @is_stable() { @tick(air) }
 }
 
 fn stable_at(static: Difference, difference: Difference) -> TestSet {
@@ -38,7 +40,7 @@ test "a leak check is abandoned if the leak is faster than the instrument allows
   var set = stable_at(51_325, 1000)
   set.set_leaks(static: 60, pitot: 60)  // 500 Pa/s, which the pump can hold
   set.start_leak_check(10)
-  set.tick()
+  set.tick(air)
   expect set.leak_report() fails Refusal.check_abandoned
   expect set.hoses == set.target
 }
@@ -48,17 +50,19 @@ test "a second ago is ten ticks ago, and the time before the start was spent at 
   set.aim(21_325, 0)
   for ticks in 0..30 {
     expect set.hoses_a_second_ago().static == 101_325 - Pressure(40) * max(ticks - 10, 0)
-    set.tick()
+    set.tick(air)
   }
 }
 
 type SomeStatic = Pressure where 10_000 <= it <= 107_000
 type SomeDifference = Difference where -300 <= it <= 37_000
+type SomeRate = PerMinute where 0.54 <= it <= 328_083.99  // from 1 km/h/min to 100,000 m/min
 type PumpRate = Pressure where 100 <= it <= 2000
 
 type Action =
   | aim(SomeStatic?, SomeDifference?)
   | set_leaks(Leak?, Leak?)
+  | set_rate(Quantity, SomeRate?)
   | check(u8)
   | hold
   | go_to_ground
@@ -70,6 +74,7 @@ fn TestSet.attempt(edit self, action: Action) {
   match action {
     :aim(static, difference) => @aim(static, difference)
     :set_leaks(static, pitot) => @set_leaks(static, pitot)
+    :set_rate(quantity, rate) => @set_rate(quantity, rate)
     :check(seconds) => @start_leak_check(Int(seconds) + 1)
     :hold => @hold()
     :go_to_ground => @go_to_ground()
@@ -83,7 +88,7 @@ fn TestSet.attempt(edit self, action: Action) {
 fn TestSet.watch(edit self, ticks: Int) {
   for _ in 0..ticks {
     before = @hoses
-    @tick()
+    @tick(air)
     expect -200 <= @hoses.pitot - @hoses.static <= 36_000 and 11_000 <= @hoses.static <= 106_000
     expect (@hoses.static - before.static).abs() <= 40
     expect ((@hoses.pitot - before.pitot) - (@hoses.static - before.static)).abs() <= 25
@@ -108,4 +113,63 @@ test "after any session the instrument is unharmed, and the ground is reached in
   set.watch(9840)
   expect set.hoses == Hoses { static: 101_325, pitot: 101_325 }
   set.vent()
+}
+
+// Returns how many ticks the hoses take to reach their target.
+fn TestSet.arrive(edit self) -> Int {
+  var ticks = 0
+  while @hoses != @target {
+    @watch(1)
+    ticks += 1
+  }
+
+  ticks
+}
+
+test "a rate holds from the ground to 35,000 ft and back, against any leak that the pump can beat" {
+  var set = TestSet.new(example_bench())
+  set.set_leaks(static: each(0, 100), pitot: each(0, 80))
+  set.set_rate(:altitude, 3500)
+  for static in [Difference(23_842.3), 101_325] {
+    set.aim(static, 0)
+    expect 5999 <= set.arrive() <= 6000
+  }
+}
+
+test "the slowest rate doesn't stall a ramp, where it's less than a count in a tick" {
+  var set = stable_at(11_597.2, 0)
+  set.set_rate(:altitude, 1)
+  set.aim(11_597, 0.01)
+  expect set.arrive() == 200
+}
+
+test "`ground` ignores the rates until the target changes" {
+  var set = stable_at(97_325, 0)
+  set.set_rate(:altitude, 1)
+  if each(false, true) { set.aim(101_325, 0) }
+  set.go_to_ground()
+  set.aim(101_325, 0)
+  expect set.aim(1000, 0) fails Refusal.static_limit
+  set.set_rate(:airspeed, 1)
+  set.watch(50)
+  expect set.hoses.static == 99_325
+
+  // Either of these changes the target, so the rest of the way down keeps to the rate.
+  if each(false, true) { set.hold() } else { set.aim(101_325, 0.001) }
+  set.aim(101_325, 0)
+  set.watch(50)
+  expect set.hoses.static == 99_325.35
+}
+
+test "the pump keeps to the rates when it takes over from a leak check" {
+  var set = stable_at(91_325, 0)
+  set.set_rate(:altitude, 60)
+  set.set_leaks(static: 60, pitot: 0)  // This is about 10 Pa in a tick, so 21 would pass -200 Pa.
+  set.start_leak_check(10)
+  set.watch(20)
+  expect set.status() == :checking
+  leaked_to = set.hoses.static
+  set.watch(1)
+  expect set.leak_report() fails Refusal.check_abandoned
+  expect leaked_to - set.hoses.static == 0.341  // A foot is 3.4012 Pa here.
 }
