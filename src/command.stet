@@ -1,5 +1,5 @@
 // The commands of the protocol, and how a line is read as one.
-import ./air_table { Amount }
+import ./air_table { Amount, Quantity }
 import ./leak { Leak, Percent }
 import ./leak_check { Length }
 import ./units { Unit }
@@ -7,12 +7,17 @@ import ./units { Unit }
 // At most a day.
 pub type Seconds = Int where 0 <= it <= 86_400
 
-// Altitudes and airspeeds are in the connection's units.
+// Per minute.
+pub type TypedRate = Amount where 1 <= it <= 100_000
+
+// Altitudes, airspeeds and rates are in the connection's units.
 pub type Command =
   | read_hoses
   | read_target
   | read_trend
   | aim(altitude: Amount?, airspeed: Amount?)
+  | read_rates
+  | set_rate(Quantity, TypedRate?)
   | hold
   | go_to_ground
   | vent
@@ -31,6 +36,7 @@ table Verb | usage: Str {
   goto     | "goto ALTITUDE AIRSPEED"
   altitude | "altitude ALTITUDE"
   airspeed | "airspeed AIRSPEED"
+  rate     | "rate [altitude|airspeed PER_MINUTE|max]"
   hold     | "hold"
   ground   | "ground"
   vent     | "vent"
@@ -56,6 +62,9 @@ fn with_arguments(verb: Verb, arguments: [Str]) -> Command? {
     (:goto, [altitude, airspeed]) => :aim(try Amount.read(altitude), try Amount.read(airspeed))
     (:altitude, [altitude]) => :aim(try Amount.read(altitude), none)
     (:airspeed, [airspeed]) => :aim(none, try Amount.read(airspeed))
+    (:rate, []) => :read_rates
+    (:rate, [name, "max"]) => :set_rate(try Quantity.from_name(name), none)
+    (:rate, [name, rate]) => :set_rate(try Quantity.from_name(name), try read_rate(rate))
     (:hold, []) => :hold
     (:ground, []) => :go_to_ground
     (:vent, []) => :vent
@@ -69,6 +78,8 @@ fn with_arguments(verb: Verb, arguments: [Str]) -> Command? {
   }
 }
 
+fn read_rate(word: Str) -> TypedRate? { TypedRate.of(try Amount.read(word)) }
+
 fn read_leak(word: Str) -> Leak? { Leak.of(try Percent.read(word)) }
 
 fn read_units(labels: [Str]) -> List<Unit>? {
@@ -79,6 +90,9 @@ fn read_units(labels: [Str]) -> List<Unit>? {
 
 expect parse("GoTo -500 120.25") == :aim(-500, 120.25)
 expect parse("airspeed 80") == :aim(none, 80)
+expect parse("rate altitude 1") == :set_rate(:altitude, 1)
+expect parse("rate airspeed 100000") == :set_rate(:airspeed, 100_000)
+expect parse("Rate Airspeed MAX") == :set_rate(:airspeed, none)
 expect parse("wait 86400") == :wait(86_400) and parse("check 86400") == :start_leak_check(86_400)
 expect parse("leak pitot 60000") == :set_leaks(none, 60_000)
 expect parse("leak static 0.001") == :set_leaks(0.001, none)

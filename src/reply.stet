@@ -3,6 +3,7 @@ import ./air_table { AirTable, Amount }
 import ./command { BadLine }
 import ./figures { Figures }
 import ./leak_check { Report }
+import ./rates { PerMinute, Rates }
 import ./refusal { Refusal }
 import ./test_set { TestSet }
 import ./units { Unit, Units }
@@ -38,6 +39,14 @@ pub fn trend(set: TestSet, air: AirTable, units: Units) -> Text {
 pub fn leak_report(report: Report, air: AirTable, units: Units) -> Text {
   rates = Figures.of(report.start, air).rates_to(Figures.of(report.end, air), report.seconds)
   "ok seconds={report.seconds} {describe(rates, units, suffix: "/min")}"
+}
+
+pub fn chosen_rates(rates: Rates, units: Units) -> Text {
+  "ok altitude={rate(rates.altitude, units.altitude)} airspeed={rate(rates.airspeed, units.airspeed)}"
+}
+
+fn rate(limit: PerMinute?, unit: Unit) -> Text {
+  if limit is some(known) { "{unit.show_amount(known)}/min" } else { "max" }
 }
 
 pub fn chosen_units(units: Units) -> Text {

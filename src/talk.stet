@@ -4,9 +4,10 @@ import streams
 import tasks
 import server/listener
 import ./air_table { AirTable, Amount, Scale }
-import ./command { Command }
+import ./command { Command, TypedRate }
 import ./live
 import ./pressure { Difference }
+import ./rates { PerMinute }
 import ./refusal { Refusal }
 import ./reply
 import ./simulation { ChangeKind, Simulation }
@@ -70,7 +71,7 @@ fn run(
     live.change never called
   }
 
-  claim if request is :read_trend { live.change never called }
+  claim if request is :read_trend | :read_rates { live.change never called }
 
   // Nothing else changes this connection's units.
   claim if request is not :choose_units(_) { units == old units }
@@ -123,6 +124,11 @@ fn run(
       static = pressure_for(air.altitude, units.altitude, altitude)
       difference = pressure_for(air.airspeed, units.airspeed, airspeed)
       change(:other, set => set.aim(static, difference))
+    }
+    :read_rates => reply.chosen_rates(live.snapshot().rates, units)
+    :set_rate(quantity, typed) => {
+      rate = rate_for(units.of_quantity(quantity), typed)
+      change(:other, set => set.set_rate(quantity, rate))
     }
     :hold => change(:stop, set => set.hold())
     :go_to_ground => change(:stop, set => set.go_to_ground())
@@ -181,6 +187,10 @@ fn wait_until_stable(edit connection: listener.Connection, timeout: Duration) ->
 fn pressure_for(scale: Scale, unit: Unit, typed: Amount?) -> Difference? {
   amount = unit.to_table_amount(try typed) else fail Refusal.off_table
   scale.pressure_for(amount) else fail Refusal.off_table
+}
+
+fn rate_for(unit: Unit, typed: TypedRate?) -> PerMinute? {
+  unit.to_table_amount(try typed) else panic("no rate is that large")
 }
 
 // The listener calls this whenever a connection ends, unless handle_connection returned normally.

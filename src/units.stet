@@ -1,6 +1,6 @@
 // Display units. They only change how numbers are typed and shown, since the test set itself keeps
 // nothing but pressures.
-import ./air_table { Amount }
+import ./air_table { Amount, Quantity }
 import ./pressure { Pascals }
 
 type Kind = altitude | airspeed | pressure
@@ -54,6 +54,13 @@ pub type Units {
 }
 
 pub fn Units.new() -> Units { Units {} }
+
+pub fn Units.of_quantity(self, quantity: Quantity) -> Unit {
+  match quantity {
+    :altitude => @altitude
+    :airspeed => @airspeed
+  }
+}
 
 pub fn Units.choose(edit self, unit: Unit) {
   match unit.kind {
