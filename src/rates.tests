@@ -1,5 +1,7 @@
 import ./air_table
-import ./examples { example_table }
+import ./examples { example_bench, example_table }
+import ./leak { Leaks }
+import ./pressure { Pascals }
 
 fn counts_at(rate: PerMinute, scale: Scale, from: Difference, to: Difference) -> Int {
   share_at(rate, scale, from, to).part
@@ -51,4 +53,117 @@ test "the widest table doesn't overflow" {
   to = Hoses { static: 1_000_000, pitot: 0 }
   expect Rates { altitude: 300_000, airspeed: 300_000 }.share(air, from, to)
     == Share { part: 500_000, whole: 2_000_000_000 }
+}
+
+// From 1 to 9,000,000, so that one row of a table can be far steeper than the next.
+data Gap { digit: Int, zeros: Int } where 1 <= digit <= 9, 0 <= zeros <= 6
+
+fn Gap.size(self) -> Int { @digit * 10.pow(@zeros) }
+
+// A plain model of one quantity's rows, in thousandths of a foot or a knot, and in counts.
+data Rows { amounts: List<Int>, counts: List<Int> }
+
+fn Rows.from_gaps(gaps: [(Gap, Gap)], first_counts: Int, direction: Int) -> Rows {
+  var rows = Rows { amounts: [0], counts: [first_counts] }
+  for i, (amount, counts) in gaps {
+    rows.amounts.push(rows.amounts[i] + amount.size())
+    rows.counts.push(rows.counts[i] + direction * counts.size())
+  }
+
+  rows
+}
+
+fn Rows.csv(self, quantity: Str) -> Text {
+  var lines = ""
+  for i, amount in @amounts {
+    lines.add("{quantity},{Amount.units(amount)},{Pascals.units(@counts[i])}\n")
+  }
+
+  lines
+}
+
+// Adds up the part of each row that lies between the two pressures.
+fn Rows.distance(self, from: Int, to: Int) -> F64 {
+  var total = 0.0
+  for i in 1..@counts.size {
+    low = min(@counts[i - 1], @counts[i])
+    high = max(@counts[i - 1], @counts[i])
+    overlap = min(high, max(from, to)) - max(low, min(from, to))
+    if overlap > 0 {
+      total += F64(overlap) / F64(high - low) * F64(@amounts[i] - @amounts[i - 1])
+    }
+  }
+
+  total
+}
+
+// A place along the rows in percent, which may be off either end.
+type Place = Int where -10 <= it <= 110
+
+fn Rows.counts_at(self, place: Place) -> Int {
+  @counts[0] + (@counts[@counts.size - 1] - @counts[0]) * place / 100
+}
+
+// A move of one quantity, with the rate that would take about so many ticks.
+data Move { gaps: [(Gap, Gap); 6], from: Place, to: Place, ticks: u8 }
+
+fn Move.rate(self, rows: Rows) -> PerMinute {
+  distance = rows.distance(rows.counts_at(@from), rows.counts_at(@to))
+  Amount.units(
+    max((distance * 600.0 / F64(Int(@ticks) + 1)).to_int() else panic("it's small"), 540)
+  )
+}
+
+// Whether the move keeps to the rate, apart from its last count.
+fn Rows.keeps_to(self, limit: PerMinute?, from: Pascals, to: Pascals) -> Bool {
+  rate = limit else return true
+  @distance(from.units, to.units - (to - from).units.sign()) * 600.0 <= F64(rate.units) * 1.000001
+}
+
+test "on any table, no tick outruns a rate, and a lone rate sets the time" (
+  climb: Move,
+  speed: Move,
+) {
+  heights = Rows.from_gaps(climb.gaps, 100_000_000, -1)
+  speeds = Rows.from_gaps(speed.gaps, 0, 1)
+  air = air_table.parse("quantity,value,pascals\n{heights.csv("altitude")}{speeds.csv("airspeed")}")
+  rates = each(
+    Rates { altitude: climb.rate(heights) },
+    Rates { airspeed: speed.rate(speeds) },
+    Rates { altitude: climb.rate(heights), airspeed: speed.rate(speeds) },
+  )
+
+  // This bench can cross a whole table in a tick or two.
+  var bench = example_bench()
+  bench.pump.static_rate = 1_000_000
+  bench.pump.pitot_rate = 1_000_000
+  bench.instrument.static_rate = 1_000_000
+  bench.instrument.difference_rate = 1_000_000
+  from = hoses_at(heights.counts_at(climb.from), speeds.counts_at(speed.from))
+  to = hoses_at(heights.counts_at(climb.to), speeds.counts_at(speed.to))
+
+  var hoses = from, ticks = 0
+  while hoses != to {
+    expect ramp.can_hold(bench, Leaks {}, hoses)
+    next = ramp.step(bench, Leaks {}, hoses, to, rates.share(air, hoses, to))
+    expect next != hoses
+    expect heights.keeps_to(rates.altitude, hoses.static, next.static)
+    expect speeds.keeps_to(rates.airspeed, hoses.difference(), next.difference())
+    hoses = next
+    ticks += 1
+  }
+
+  needed = match (rates.altitude, rates.airspeed) {
+    (some(rate), none) => heights.distance(from.static.units, to.static.units) / F64(rate.units)
+    (none, some(rate)) => {
+      speeds.distance(from.difference().units, to.difference().units) / F64(rate.units)
+    }
+    else => return
+  }
+
+  expect F64(ticks) <= needed * 600.0 + 3.0
+}
+
+fn hoses_at(static: Int, difference: Int) -> Hoses {
+  Hoses { static: Pascals.units(static), pitot: Pascals.units(static + difference) }
 }
