@@ -1,6 +1,6 @@
 // The operator's table, which says what pressure stands for each altitude and each airspeed.
 import csv
-import ./curve { Curve, Fraction, Point }
+import ./curve { Curve, Fraction, Point, is_at_most, stays_between }
 import ./pressure { Difference, Pascals }
 
 // An altitude in feet, or an airspeed in knots.
@@ -20,7 +20,7 @@ data Row { quantity: Quantity, value: TableAmount, pascals: Difference }
 Row is csv.Csv
 
 // Converts one quantity to a pressure and back.
-pub type Scale { to_pressure: Curve, to_amount: Curve }
+pub type Scale { to_pressure: Curve, to_amount: Curve } where to_amount.never_turns()
 pub data AirTable { altitude: Scale, airspeed: Scale }
 
 pub type BadTable = too_few_rows(Quantity) | wrong_trend(Quantity, from: Amount, to: Amount)
@@ -79,3 +79,16 @@ pub fn Scale.amount_at(self, pressure: Pascals) -> Amount? {
 
 // In thousandths of a foot or a knot, and unrounded. Off the table, it's that of the nearer end.
 pub fn Scale.exact_amount_at(self, counts: Int) -> Fraction { @to_amount.exact_y_at(counts) }
+
+// A pressure between two others stands for an amount between theirs.
+pub proof fn amount_is_between(scale: Scale, a: Int, b: Int, c: Int) {
+  require a <= b <= c or c <= b <= a
+
+  spec first = scale.exact_amount_at(a)
+  spec middle = scale.exact_amount_at(b)
+  spec last = scale.exact_amount_at(c)
+  claim (is_at_most(first, middle) and is_at_most(middle, last))
+    or (is_at_most(last, middle) and is_at_most(middle, first))
+
+  stays_between(scale.to_amount, a, b, c)
+}

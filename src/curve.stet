@@ -47,8 +47,27 @@ pub data Fraction { numerator: Int, denominator: Int }
   where -2_000_000_000_000_000_000 <= numerator <= 2_000_000_000_000_000_000,
     1 <= denominator <= 2_000_000_000
 
+pub spec fn is_at_most(a: Fraction, b: Fraction) -> Bool {
+  a.numerator * b.denominator <= b.numerator * a.denominator
+}
+
+// Whether (x, y) is on the line between the two points.
+spec fn is_exactly_on_segment(left: Point, right: Point, x: Int, y: Fraction) -> Bool {
+  width = right.x - left.x
+  left.x <= x <= right.x
+    and y.denominator == width
+    and y.numerator == left.y * width + (x - left.x) * (right.y - left.y)
+}
+
 // This is for measuring how far y moves, so beyond the curve's ends it stays level.
 pub fn Curve.exact_y_at(self, x: Int) -> Fraction {
+  claim never panics
+  claim terminates
+  spec nearest = max(@points[0].x, min(x, @points[@points.size - 1].x))
+  claim any i in 1..@points.size {
+    is_exactly_on_segment(@points[i - 1], @points[i], nearest, result)
+  }
+
   within = x.clamp(@points[0].x, @points[@points.size - 1].x)
   end = @segment_end(within)
   left = @points[end - 1]
@@ -62,6 +81,8 @@ pub fn Curve.exact_y_at(self, x: Int) -> Fraction {
 // Returns the index of the point that ends a segment with this x on it.
 fn Curve.segment_end(self, x: Int) -> Int {
   proved require @points[0].x <= x <= @points[@points.size - 1].x
+  claim never panics
+  claim terminates
   claim 1 <= result < @points.size and @points[result - 1].x <= x <= @points[result].x
 
   var low = 0, high = @points.size - 1
@@ -83,6 +104,109 @@ fn interpolate(left: Point, right: Point, x: Int) -> Coordinate {
 
   width = right.x - left.x
   left.y + ((x - left.x) * (right.y - left.y) + width / 2).floor_div(width)
+}
+
+pub fn Curve.never_turns(self) -> Bool {
+  claim result == (heads(@points, true) or heads(@points, false))
+
+  var rises = true, falls = true
+  for i in 1..@points.size {
+    rises = rises and @points[i - 1].y <= @points[i].y
+    falls = falls and @points[i - 1].y >= @points[i].y
+  }
+
+  rises or falls
+}
+
+spec fn heads(points: [Point], up: Bool) -> Bool {
+  every i in 1..points.size {
+    if up { points[i - 1].y <= points[i].y } else { points[i - 1].y >= points[i].y }
+  }
+}
+
+// On a curve that never turns, an x between two others has its y between theirs.
+pub proof fn stays_between(curve: Curve, a: Int, b: Int, c: Int) {
+  require curve.never_turns(), a <= b <= c or c <= b <= a
+  claim (is_at_most(curve.exact_y_at(a), curve.exact_y_at(b))
+      and is_at_most(curve.exact_y_at(b), curve.exact_y_at(c)))
+    or (is_at_most(curve.exact_y_at(c), curve.exact_y_at(b))
+      and is_at_most(curve.exact_y_at(b), curve.exact_y_at(a)))
+
+  up = heads(curve.points, true)
+  keeps_order(curve, up, min(a, c), b)
+  keeps_order(curve, up, b, max(a, c))
+}
+
+spec fn is_in_order(a: Fraction, b: Fraction, up: Bool) -> Bool {
+  if up { is_at_most(a, b) } else { is_at_most(b, a) }
+}
+
+proof fn keeps_order(curve: Curve, up: Bool, a: Int, b: Int) {
+  require heads(curve.points, up), a <= b
+  claim is_in_order(curve.exact_y_at(a), curve.exact_y_at(b), up)
+
+  points = curve.points
+  from = a.clamp(points[0].x, points[points.size - 1].x)
+  to = b.clamp(points[0].x, points[points.size - 1].x)
+  i = curve.segment_end(from)
+  j = curve.segment_end(to)
+  if i < j { points_keep_order(points, up, i, j - 1) }
+  if j < i { points_keep_order(points, up, j, i - 1) }
+  segments_keep_order(
+    points[i - 1],
+    points[i],
+    from,
+    curve.exact_y_at(a),
+    points[j - 1],
+    points[j],
+    to,
+    curve.exact_y_at(b),
+    up,
+  )
+}
+
+proof fn segments_keep_order(
+  p: Point,
+  q: Point,
+  a: Int,
+  ya: Fraction,
+  r: Point,
+  s: Point,
+  b: Int,
+  yb: Fraction,
+  up: Bool,
+) {
+  require is_exactly_on_segment(p, q, a, ya), is_exactly_on_segment(r, s, b, yb), a <= b
+  require if up { p.y <= q.y and r.y <= s.y } else { p.y >= q.y and r.y >= s.y }
+  require (p == r and q == s) or s == p or if up { q.y <= r.y } else { q.y >= r.y }
+  claim is_in_order(ya, yb, up)
+
+  if p == r and q == s { return }
+  within_segment(p, q, a, ya)
+  within_segment(r, s, b, yb)
+  if s == p {
+    prove ya.numerator == p.y * ya.denominator and yb.numerator == p.y * yb.denominator
+  } else if up {
+    either_side(ya, q.y, yb)
+  } else {
+    either_side(yb, q.y, ya)
+  }
+}
+
+proof fn within_segment(left: Point, right: Point, x: Int, y: Fraction) {
+  require is_exactly_on_segment(left, right, x, y)
+  claim min(left.y, right.y) * y.denominator <= y.numerator <= max(left.y, right.y) * y.denominator
+}
+
+proof fn either_side(a: Fraction, middle: Int, b: Fraction) {
+  require a.numerator <= middle * a.denominator and middle * b.denominator <= b.numerator
+  claim is_at_most(a, b)
+}
+
+proof fn points_keep_order(points: [Point], up: Bool, i: Int, j: Int) {
+  require goes_right(points), heads(points, up), 0 <= i <= j < points.size
+  claim i == j or points[i].x < points[j].x
+  claim if up { points[i].y <= points[j].y } else { points[i].y >= points[j].y }
 }
 
 test "a curve passes through its points, and stops at its ends" {

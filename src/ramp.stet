@@ -16,7 +16,9 @@ pub const whole_way: Share = Share { part: 1, whole: 1 }
 // This is rounded toward zero.
 fn Share.of(self, counts: Int) -> Int { counts * @part / @whole }
 
-fn Share.fits(self, counts: Int, limit: Int) -> Bool { counts.abs() * @part <= limit * @whole }
+fn Share.fits(self, counts: Int, limit: Int) -> Bool {
+  counts.abs() * @part <= i128(limit) * @whole
+}
 
 spec fn is_between(from: Pascals, at: Pascals, to: Pascals) -> Bool {
   from <= at <= to or to <= at <= from
@@ -90,6 +92,24 @@ pub spec fn is_full_speed(bench: Bench, leaks: Leaks, from: Hoses, at: Hoses, to
   }
 }
 
+// Whether the static pressure and the difference have each gone no more than that much of the way.
+pub spec fn is_within_share(from: Hoses, at: Hoses, to: Hoses, share: Share) -> Bool {
+  static_gone = (at.static - from.static).units.abs()
+  difference_gone = (at.difference() - from.difference()).units.abs()
+  static_gone * share.whole <= (to.static - from.static).units.abs() * share.part
+    and difference_gone * share.whole
+      <= (to.difference() - from.difference()).units.abs() * share.part
+}
+
+// Whether each has gone so far that one more count would be over that much of the way.
+pub spec fn has_used_share(from: Hoses, at: Hoses, to: Hoses, share: Share) -> Bool {
+  static_gone = (at.static - from.static).units.abs()
+  difference_gone = (at.difference() - from.difference()).units.abs()
+  (static_gone + 1) * share.whole > (to.static - from.static).units.abs() * share.part
+    and (difference_gone + 1) * share.whole
+      > (to.difference() - from.difference()).units.abs() * share.part
+}
+
 // How many counts the static pressure and the difference have left to go.
 pub spec fn distance(from: Hoses, to: Hoses) -> Int {
   (to.static.units - from.static.units).abs()
@@ -113,11 +133,13 @@ pub fn step(bench: Bench, leaks: Leaks, from: Hoses, to: Hoses, most: Share = wh
   claim is_gentle(bench, from, result)
   claim is_pumpable(bench, leaks, from, result)
   claim if from != to and is_within_reach(bench, leaks, to) {
-    distance(result, to) < distance(from, to)
+    distance(result, to) < distance(from, to) or has_used_share(from, from, to, most)
   }
 
   claim is_on_the_way(from, result, to)
-  claim is_full_speed(bench, leaks, from, result, to)
+  claim is_within_share(from, result, to, most)
+  claim is_full_speed(bench, leaks, from, result, to) or has_used_share(from, result, to, most)
+  claim if most == whole_way { is_full_speed(bench, leaks, from, result, to) }
 
   static_drift = drift(leaks.static, from.static, bench.ground)
   pitot_drift = drift(leaks.pitot, from.pitot, bench.ground)
@@ -165,15 +187,25 @@ fn along_line(from: Hoses, to: Hoses, pace: Pace, most: Share) -> Hoses {
   claim (result.difference() - from.difference()).units.abs() <= pace.difference
   claim is_on_the_way(from, result, to)
   claim if from != to and pace.static >= 2 and pace.pitot >= 2 and pace.difference >= 2 {
-    result != from
+    result != from or has_used_share(from, from, to, most)
   }
 
-  claim every n: Int {
+  claim is_within_share(from, result, to, most)
+  claim has_used_share(from, result, to, most) or every n: Int {
     if n >= 1 and pace.covers(from, to, n) { has_gone_share(from, result, to, n) }
   }
 
   static_left = (to.static - from.static).units
   difference_left = (to.difference() - from.difference()).units
+  if most.fits(static_left, pace.static)
+      and most.fits(difference_left, pace.difference)
+      and most.fits(static_left + difference_left, pace.pitot) {
+    proof parts_fit(static_left, 0, most, pace.static)
+    proof parts_fit(difference_left, 0, most, pace.difference)
+    proof parts_fit(static_left, difference_left, most, pace.pitot)
+    return part_way(from, to, most)
+  }
+
   ticks = max(
     max(ticks_for(static_left, pace.static), ticks_for(difference_left, pace.difference)),
     ticks_for(static_left + difference_left, pace.pitot),
@@ -184,11 +216,22 @@ fn along_line(from: Hoses, to: Hoses, pace: Pace, most: Share) -> Hoses {
   proof shares_fit(static_left, difference_left, ticks, pace.pitot)
   proof fewer_shares_are_larger(static_left, ticks)
   proof fewer_shares_are_larger(difference_left, ticks)
+  proof too_large_a_share(static_left, pace.static, ticks, most)
+  proof too_large_a_share(difference_left, pace.difference, ticks, most)
+  proof too_large_a_share(static_left + difference_left, pace.pitot, ticks, most)
+  proof smaller_share(static_left, ticks, most)
+  proof smaller_share(difference_left, ticks, most)
+  part_way(from, to, Share { part: 1, whole: ticks })
+}
 
-  is_allowed = most.fits(static_left, pace.static)
-    and most.fits(difference_left, pace.difference)
-    and most.fits(static_left + difference_left, pace.pitot)
-  share = if is_allowed { most } else { Share { part: 1, whole: ticks } }
+fn part_way(from: Hoses, to: Hoses, share: Share) -> Hoses {
+  claim never panics
+  claim is_on_the_way(from, result, to)
+  claim is_within_share(from, result, to, share) and has_used_share(from, result, to, share)
+
+  static_left = (to.static - from.static).units
+  difference_left = (to.difference() - from.difference()).units
+  proof parts_keep_order(static_left, difference_left, share)
 
   // The pitot hose takes the rounding, so that the difference never moves backward by a count.
   static_step = share.of(static_left)
@@ -222,4 +265,26 @@ proof fn fewer_shares_are_larger(counts: Int, ticks: Int) {
   claim every more: Int {
     if more >= ticks { (counts / ticks).abs() >= counts.abs() / more }
   }
+}
+
+// The same goes for any share of a move.
+proof fn parts_fit(a: Int, b: Int, share: Share, limit: Int) {
+  require (a + b).abs() * share.part <= limit * share.whole
+  claim (a * share.part / share.whole + b * share.part / share.whole).abs() <= limit
+}
+
+// However its two parts are rounded, a share of a move doesn't go backward or overshoot.
+proof fn parts_keep_order(a: Int, b: Int, share: Share) {
+  spec step = a * share.part / share.whole + b * share.part / share.whole
+  claim 0 <= step <= a + b or a + b <= step <= 0
+}
+
+proof fn too_large_a_share(counts: Int, limit: Int, ticks: Int, share: Share) {
+  require limit >= 1 and ticks >= 1 and ticks >= counts.abs().ceil_div(limit)
+  claim if counts.abs() * share.part > limit * share.whole { ticks * share.part >= share.whole }
+}
+
+proof fn smaller_share(counts: Int, ticks: Int, share: Share) {
+  require ticks >= 1 and ticks * share.part >= share.whole
+  claim (counts / ticks).abs() * share.whole <= counts.abs() * share.part
 }

@@ -2,10 +2,10 @@
 //
 // The table is read unrounded here. A thousandth of a knot can be 200 counts, and a rate has to be
 // kept to within two.
-import ./air_table { AirTable, Amount, Scale }
-import ./curve { Fraction }
+import ./air_table { AirTable, Amount, Scale, amount_is_between }
+import ./curve { Fraction, is_at_most }
 import ./pressure { Difference, Hoses }
-import ./ramp { Share, whole_way }
+import ./ramp { Share, has_used_share, is_on_the_way, is_within_share, whole_way }
 import ./tick
 
 // Feet or knots per minute, in either direction.
@@ -14,8 +14,49 @@ pub type PerMinute = Amount where it > 0
 // A rate that's none is `max`, which leaves the pace to the bench.
 pub data Rates { altitude: PerMinute? = none, airspeed: PerMinute? = none }
 
+// Whether this change, in each of a minute's 600 ticks, would come to less than the rate.
+spec fn is_under(rate: PerMinute, start: Fraction, end: Fraction) -> Bool {
+  change = end.numerator * start.denominator - start.numerator * end.denominator
+  600 * change.abs() < rate.units * start.denominator * end.denominator
+}
+
+// Whether a tick's move is slower than the rate, once its last count is left out for rounding.
+spec fn keeps_to(limit: PerMinute?, scale: Scale, from: Difference, to: Difference) -> Bool {
+  rate = limit else return true
+  short = to.units - (to.units - from.units).sign()
+  is_under(rate, scale.exact_amount_at(from.units), scale.exact_amount_at(short))
+}
+
+// Whether a tick's move is at least as fast as the rate.
+spec fn reaches(limit: PerMinute?, scale: Scale, from: Difference, to: Difference) -> Bool {
+  rate = limit else return false
+  not is_under(rate, scale.exact_amount_at(from.units), scale.exact_amount_at(to.units))
+}
+
+pub spec fn keeps_to_both(rates: Rates, air: AirTable, from: Hoses, to: Hoses) -> Bool {
+  keeps_to(rates.altitude, air.altitude, from.static, to.static)
+    and keeps_to(rates.airspeed, air.airspeed, from.difference(), to.difference())
+}
+
+pub spec fn reaches_either(rates: Rates, air: AirTable, from: Hoses, to: Hoses) -> Bool {
+  reaches(rates.altitude, air.altitude, from.static, to.static)
+    or reaches(rates.airspeed, air.airspeed, from.difference(), to.difference())
+}
+
 // Returns how much of the way the tighter rate lets one tick go.
 pub fn Rates.share(self, air: AirTable, from: Hoses, to: Hoses) -> Share {
+  claim never panics
+  claim if @altitude is none and @airspeed is none { result == whole_way }
+  claim if from != to { not has_used_share(from, from, to, result) }
+  claim every at: Hoses {
+    if is_on_the_way(from, at, to) and is_within_share(from, at, to, result) {
+      keeps_to_both(self, air, from, at)
+        and if has_used_share(from, at, to, result) {
+          at == to or reaches_either(self, air, from, at)
+        }
+    }
+  }
+
   climb = share_at(@altitude, air.altitude, from.static, to.static)
   speed = share_at(@airspeed, air.airspeed, from.difference(), to.difference())
   if climb.part * speed.whole <= speed.part * climb.whole { climb } else { speed }
@@ -24,6 +65,17 @@ pub fn Rates.share(self, air: AirTable, from: Hoses, to: Hoses) -> Share {
 // Finds the fewest counts that use up a tick's worth of the rate. That's never 0, so no rate can
 // stall a ramp.
 fn share_at(limit: PerMinute?, scale: Scale, from: Difference, to: Difference) -> Share {
+  spec way = to.units - from.units
+  claim never panics
+  claim if limit is none or from == to { result == whole_way } else { result.whole == way.abs() }
+  claim every at: Difference {
+    gone = (at.units - from.units).abs()
+    if (from <= at <= to or to <= at <= from) and gone * result.whole <= way.abs() * result.part {
+      keeps_to(limit, scale, from, at)
+        and if gone == result.part < result.whole { reaches(limit, scale, from, at) }
+    }
+  }
+
   rate = limit else return whole_way
   if from == to { return whole_way }
 
@@ -31,9 +83,23 @@ fn share_at(limit: PerMinute?, scale: Scale, from: Difference, to: Difference) -
   start = scale.exact_amount_at(from.units)
   var too_few = 0, enough = left.abs()
   while enough - too_few > 1 {
+    invariant 0 <= too_few < enough <= left.abs()
+    invariant is_under(rate, start, scale.exact_amount_at(from.units + left.sign() * too_few))
+    invariant enough == left.abs()
+      or not is_under(rate, start, scale.exact_amount_at(from.units + left.sign() * enough))
+
     counts = (too_few + enough) / 2
     end = scale.exact_amount_at(from.units + left.sign() * counts)
     if uses_up(rate, start, end) { enough = counts } else { too_few = counts }
+  }
+
+  spec furthest = from.units + left.sign() * too_few
+  prove every at: Difference {
+    if (from <= at <= to or to <= at <= from) and (at.units - from.units).abs() <= enough {
+      keeps_to(limit, scale, from, at)
+    }
+  } by {
+    nearer_is_under(rate, scale, from.units, at.units - (at.units - from.units).sign(), furthest)
   }
 
   Share { part: enough, whole: left.abs() }
@@ -41,6 +107,37 @@ fn share_at(limit: PerMinute?, scale: Scale, from: Difference, to: Difference) -
 
 // Whether this change in one tick is as fast as the rate, or faster.
 fn uses_up(rate: PerMinute, start: Fraction, end: Fraction) -> Bool {
+  claim never panics
+  claim result == not is_under(rate, start, end)
+
   change = i128(end.numerator) * start.denominator - i128(start.numerator) * end.denominator
   change.abs() * 60 * tick.per_second >= i128(rate.units) * start.denominator * end.denominator
+}
+
+// If a move is under the rate, then so is any part of it.
+proof fn nearer_is_under(rate: PerMinute, scale: Scale, from: Int, at: Int, to: Int) {
+  require from <= at <= to or to <= at <= from
+  require is_under(rate, scale.exact_amount_at(from), scale.exact_amount_at(to))
+  claim is_under(rate, scale.exact_amount_at(from), scale.exact_amount_at(at))
+
+  amount_is_between(scale, from, at, to)
+  between_is_under(
+    rate,
+    scale.exact_amount_at(from),
+    scale.exact_amount_at(at),
+    scale.exact_amount_at(to),
+  )
+}
+
+proof fn between_is_under(rate: PerMinute, a: Fraction, b: Fraction, c: Fraction) {
+  require (is_at_most(a, b) and is_at_most(b, c)) or (is_at_most(c, b) and is_at_most(b, a))
+  require is_under(rate, a, c)
+  claim is_under(rate, a, b)
+
+  ab = b.numerator * a.denominator - a.numerator * b.denominator
+  bc = c.numerator * b.denominator - b.numerator * c.denominator
+  ac = c.numerator * a.denominator - a.numerator * c.denominator
+  prove ab * c.denominator + bc * a.denominator == ac * b.denominator
+  prove ab.abs() * c.denominator <= ac.abs() * b.denominator
+  prove 600 * ac.abs() * b.denominator < rate.units * a.denominator * c.denominator * b.denominator
 }

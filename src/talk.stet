@@ -89,6 +89,10 @@ fn run(
       and (difference is none) == (airspeed is none)
   }
 
+  claim before TestSet.set_rate(_, quantity, rate) {
+    request is :set_rate(named, typed) and quantity == named and (rate is none) == (typed is none)
+  }
+
   claim before TestSet.hold(_) { request is :hold }
   claim before TestSet.go_to_ground(_) { request is :go_to_ground | :vent }
   claim before TestSet.vent(_) { request is :vent }
@@ -108,6 +112,7 @@ fn run(
   claim if succeeds {
     match request {
       :aim(_, _) => TestSet.aim returned _
+      :set_rate(_, _) => TestSet.set_rate called
       :hold => TestSet.hold called
       :vent => TestSet.vent returned _
       :set_leaks(_, _) => TestSet.set_leaks returned _
@@ -209,6 +214,7 @@ fn turn_away(socket: net.Conn) {
   claim after asks_for_ground(_) returned true { TestSet.go_to_ground called }
   claim TestSet.aim never called and TestSet.hold never called and TestSet.vent never called
   claim TestSet.set_leaks never called and TestSet.start_leak_check never called
+  claim TestSet.set_rate never called
   claim never uses TestSet.new
 
   if asks_for_ground(socket) {

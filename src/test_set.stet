@@ -6,7 +6,7 @@ import ./leak { Leak, Leaks }
 import ./leak_check { Length, Outcome, Progress, Report, drifted, is_too_sudden }
 import ./pressure { Difference, Hoses, Pressure }
 import ./ramp
-import ./rates { PerMinute, Rates }
+import ./rates { PerMinute, Rates, keeps_to_both, reaches_either }
 import ./refusal { Refusal }
 import ./tick
 
@@ -36,6 +36,13 @@ pub type TestSet {
   claim every method except [tick] { @recent == old @recent }
   claim every method except [set_leaks] { @leaks == old @leaks }
   claim every method except [aim, hold, go_to_ground, vent, steer] { @target == old @target }
+
+  // Nothing else changes a rate. They're ignored from `ground` or `vent` until the target changes.
+  claim every method except [set_rate] { @rates == old @rates }
+  claim if @ignores_rates { @target == @bench.at_ground() }
+  claim every method except [go_to_ground, vent] {
+    @ignores_rates == (old @ignores_rates and @target == old @target)
+  }
 
   // The vent is only open at ground pressure, and only opens when both hoses are near it.
   claim if @mode is :vented { @hoses == @bench.at_ground() and @target == @hoses }
@@ -104,6 +111,7 @@ spec fn is_near_ground(bench: Bench, hoses: Hoses) -> Bool {
 pub fn TestSet.new(bench: Bench) -> TestSet {
   claim result.bench == bench and result.leaks == bench.first_leaks
   claim result.mode is :vented and result.last_check is none and result.is_stable()
+  claim result.rates == Rates { altitude: none, airspeed: none }
   claim every hoses in result.recent { hoses == result.hoses }
 
   ground = bench.at_ground()
@@ -192,7 +200,7 @@ pub fn TestSet.hold(edit self) {
 // Starts a ramp to ground pressure, which is never refused, and which no rate slows.
 pub fn TestSet.go_to_ground(edit self) {
   claim never panics
-  claim @target.static == @bench.ground and @target.pitot == @bench.ground
+  claim @target.static == @bench.ground and @target.pitot == @bench.ground and @ignores_rates
   claim @mode is not :sealed(_)
   claim if old @mode is :sealed(_) { @last_check == :canceled }
 
@@ -226,6 +234,10 @@ fn TestSet.steer(edit self, target: Hoses) {
 
 // A rate that's none is removed.
 pub fn TestSet.set_rate(edit self, quantity: Quantity, rate: PerMinute?) {
+  claim @rates.altitude == if quantity is :altitude { rate } else { old @rates.altitude }
+  claim @rates.airspeed == if quantity is :airspeed { rate } else { old @rates.airspeed }
+  claim self == TestSet { ..old self, rates: @rates }
+
   match quantity {
     :altitude => @rates.altitude = rate
     :airspeed => @rates.airspeed = rate
@@ -292,8 +304,23 @@ pub fn TestSet.tick(edit self, air: AirTable) {
   claim ramp.is_gentle(@bench, old @hoses, @hoses)
   claim ramp.is_pumpable(@bench, @leaks, old @hoses, @hoses)
   claim if old @mode is :pumping { ramp.is_on_the_way(old @hoses, @hoses, @target) }
+
+  // Only `ground`, and the leaks in a check, can outrun a rate.
+  claim if not @ignores_rates and (old @mode is not :sealed(_) or @last_check == :abandoned) {
+    keeps_to_both(@rates, air, old @hoses, @hoses)
+  }
+
+  // A ramp goes as fast as the bench allows, or else as fast as one of the rates.
   claim if old @mode is :pumping {
     ramp.is_full_speed(@bench, @leaks, old @hoses, @hoses, @target)
+      or (not @ignores_rates and reaches_either(@rates, air, old @hoses, @hoses))
+  }
+
+  // No rate can stall a ramp.
+  claim if old @mode is :pumping
+      and old @hoses != @target
+      and ramp.is_within_reach(@bench, @leaks, @target) {
+    ramp.distance(@hoses, @target) < ramp.distance(old @hoses, @target)
   }
 
   claim @recent[0] == old @hoses and every i in 1..10 { @recent[i] == (old @recent)[i - 1] }
