@@ -1,6 +1,6 @@
 // The operator's table, which says what pressure stands for each altitude and each airspeed.
 import csv
-import ./curve { Curve, Fraction, Point, is_at_most, stays_between }
+import ./curve { Curve, Fraction, Point, lies_between, stays_between }
 import ./pressure { Difference, Pascals }
 
 // An altitude in feet, or an airspeed in knots.
@@ -84,11 +84,7 @@ pub fn Scale.exact_amount_at(self, counts: Int) -> Fraction { @to_amount.exact_y
 pub proof fn amount_is_between(scale: Scale, a: Int, b: Int, c: Int) {
   require a <= b <= c or c <= b <= a
 
-  spec first = scale.exact_amount_at(a)
-  spec middle = scale.exact_amount_at(b)
-  spec last = scale.exact_amount_at(c)
-  claim (is_at_most(first, middle) and is_at_most(middle, last))
-    or (is_at_most(last, middle) and is_at_most(middle, first))
+  claim lies_between(scale.exact_amount_at(a), scale.exact_amount_at(b), scale.exact_amount_at(c))
 
   stays_between(scale.to_amount, a, b, c)
 }

@@ -1,4 +1,5 @@
 // A curve made of straight lines between points.
+part proofs/curve
 
 pub type Coordinate = Int where -1_000_000_000 <= it <= 1_000_000_000
 pub data Point { x: Coordinate, y: Coordinate }
@@ -47,8 +48,13 @@ pub data Fraction { numerator: Int, denominator: Int }
   where -2_000_000_000_000_000_000 <= numerator <= 2_000_000_000_000_000_000,
     1 <= denominator <= 2_000_000_000
 
-pub spec fn is_at_most(a: Fraction, b: Fraction) -> Bool {
+spec fn is_at_most(a: Fraction, b: Fraction) -> Bool {
   a.numerator * b.denominator <= b.numerator * a.denominator
+}
+
+pub spec fn lies_between(first: Fraction, middle: Fraction, last: Fraction) -> Bool {
+  (is_at_most(first, middle) and is_at_most(middle, last))
+    or (is_at_most(last, middle) and is_at_most(middle, first))
 }
 
 // Whether (x, y) is on the line between the two points.
@@ -106,6 +112,7 @@ fn interpolate(left: Point, right: Point, x: Int) -> Coordinate {
   left.y + ((x - left.x) * (right.y - left.y) + width / 2).floor_div(width)
 }
 
+// Whether y only rises, or only falls.
 pub fn Curve.never_turns(self) -> Bool {
   claim result == (heads(@points, true) or heads(@points, false))
 
@@ -127,86 +134,11 @@ spec fn heads(points: [Point], up: Bool) -> Bool {
 // On a curve that never turns, an x between two others has its y between theirs.
 pub proof fn stays_between(curve: Curve, a: Int, b: Int, c: Int) {
   require curve.never_turns(), a <= b <= c or c <= b <= a
-  claim (is_at_most(curve.exact_y_at(a), curve.exact_y_at(b))
-      and is_at_most(curve.exact_y_at(b), curve.exact_y_at(c)))
-    or (is_at_most(curve.exact_y_at(c), curve.exact_y_at(b))
-      and is_at_most(curve.exact_y_at(b), curve.exact_y_at(a)))
+  claim lies_between(curve.exact_y_at(a), curve.exact_y_at(b), curve.exact_y_at(c))
 
   up = heads(curve.points, true)
   keeps_order(curve, up, min(a, c), b)
   keeps_order(curve, up, b, max(a, c))
-}
-
-spec fn is_in_order(a: Fraction, b: Fraction, up: Bool) -> Bool {
-  if up { is_at_most(a, b) } else { is_at_most(b, a) }
-}
-
-proof fn keeps_order(curve: Curve, up: Bool, a: Int, b: Int) {
-  require heads(curve.points, up), a <= b
-  claim is_in_order(curve.exact_y_at(a), curve.exact_y_at(b), up)
-
-  points = curve.points
-  from = a.clamp(points[0].x, points[points.size - 1].x)
-  to = b.clamp(points[0].x, points[points.size - 1].x)
-  i = curve.segment_end(from)
-  j = curve.segment_end(to)
-  if i < j { points_keep_order(points, up, i, j - 1) }
-  if j < i { points_keep_order(points, up, j, i - 1) }
-  segments_keep_order(
-    points[i - 1],
-    points[i],
-    from,
-    curve.exact_y_at(a),
-    points[j - 1],
-    points[j],
-    to,
-    curve.exact_y_at(b),
-    up,
-  )
-}
-
-proof fn segments_keep_order(
-  p: Point,
-  q: Point,
-  a: Int,
-  ya: Fraction,
-  r: Point,
-  s: Point,
-  b: Int,
-  yb: Fraction,
-  up: Bool,
-) {
-  require is_exactly_on_segment(p, q, a, ya), is_exactly_on_segment(r, s, b, yb), a <= b
-  require if up { p.y <= q.y and r.y <= s.y } else { p.y >= q.y and r.y >= s.y }
-  require (p == r and q == s) or s == p or if up { q.y <= r.y } else { q.y >= r.y }
-  claim is_in_order(ya, yb, up)
-
-  if p == r and q == s { return }
-  within_segment(p, q, a, ya)
-  within_segment(r, s, b, yb)
-  if s == p {
-    prove ya.numerator == p.y * ya.denominator and yb.numerator == p.y * yb.denominator
-  } else if up {
-    either_side(ya, q.y, yb)
-  } else {
-    either_side(yb, q.y, ya)
-  }
-}
-
-proof fn within_segment(left: Point, right: Point, x: Int, y: Fraction) {
-  require is_exactly_on_segment(left, right, x, y)
-  claim min(left.y, right.y) * y.denominator <= y.numerator <= max(left.y, right.y) * y.denominator
-}
-
-proof fn either_side(a: Fraction, middle: Int, b: Fraction) {
-  require a.numerator <= middle * a.denominator and middle * b.denominator <= b.numerator
-  claim is_at_most(a, b)
-}
-
-proof fn points_keep_order(points: [Point], up: Bool, i: Int, j: Int) {
-  require goes_right(points), heads(points, up), 0 <= i <= j < points.size
-  claim i == j or points[i].x < points[j].x
-  claim if up { points[i].y <= points[j].y } else { points[i].y >= points[j].y }
 }
 
 test "a curve passes through its points, and stops at its ends" {

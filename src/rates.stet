@@ -3,7 +3,7 @@
 // The table is read unrounded here. A thousandth of a knot can be 200 counts, and a rate has to be
 // kept to within two.
 import ./air_table { AirTable, Amount, Scale, amount_is_between }
-import ./curve { Fraction, is_at_most }
+import ./curve { Fraction, lies_between }
 import ./pressure { Difference, Hoses }
 import ./ramp { Share, has_used_share, is_on_the_way, is_within_share, whole_way }
 import ./tick
@@ -130,14 +130,10 @@ proof fn nearer_is_under(rate: PerMinute, scale: Scale, from: Int, at: Int, to: 
 }
 
 proof fn between_is_under(rate: PerMinute, a: Fraction, b: Fraction, c: Fraction) {
-  require (is_at_most(a, b) and is_at_most(b, c)) or (is_at_most(c, b) and is_at_most(b, a))
-  require is_under(rate, a, c)
+  require lies_between(a, b, c), is_under(rate, a, c)
   claim is_under(rate, a, b)
 
-  ab = b.numerator * a.denominator - a.numerator * b.denominator
-  bc = c.numerator * b.denominator - b.numerator * c.denominator
+  // This is what's given, over all three denominators.
   ac = c.numerator * a.denominator - a.numerator * c.denominator
-  prove ab * c.denominator + bc * a.denominator == ac * b.denominator
-  prove ab.abs() * c.denominator <= ac.abs() * b.denominator
   prove 600 * ac.abs() * b.denominator < rate.units * a.denominator * c.denominator * b.denominator
 }
