@@ -27,8 +27,6 @@ proof fn keeps_order(curve: Curve, up: Bool, a: Int, b: Int) {
   } else if j < i {
     // Both are on the point that the two segments share.
     points_keep_order(points, up, j, i - 1)
-    either_side(first, points[j].y, second)
-    either_side(second, points[j].y, first)
   } else {
     segment_keeps_order(points[i - 1], points[i], from, first, to, second)
   }
