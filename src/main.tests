@@ -878,6 +878,34 @@ test "changing units never moves a target by a count" with scenarios {
   })
 }
 
+test "changing units never alters a rate" with scenarios {
+  with_server(() => {
+    send_all(["rate altitude 123.449", "rate airspeed 12.351"])
+    for label in ["m", "km/h", "inHg", "mph", "hPa", "ft", "kt", "Pa"] {
+      send_all(["units {label}", "rate"])
+      expect ask("b", "rate") == "ok altitude=123.4ft/min airspeed=12.4kt/min"
+    }
+  })
+}
+
+test "README.md's vertical speed test" with scenarios {
+  with_server(() => {
+    send_all(["rate altitude 500", "altitude 250"])
+    expect ask("a", "wait 10").starts_with("error timeout")
+    expect ask("a", "trend")
+      == "ok altitude=500.0ft/min airspeed=0.0kt/min static=-1804.200Pa/min "
+        + "pitot=-1804.200Pa/min difference=0.000Pa/min"
+    expect ask("a", "wait 30")
+      == "ok state=stable altitude=250.0ft airspeed=0.0kt static=100422.900Pa "
+        + "pitot=100422.900Pa difference=0.000Pa"
+    send_all(["rate altitude 1000", "altitude 0"])
+    expect ask("a", "wait 10").starts_with("error timeout")
+    expect ask("a", "trend")
+      == "ok altitude=-1000.0ft/min airspeed=0.0kt/min static=3608.400Pa/min "
+        + "pitot=3608.400Pa/min difference=0.000Pa/min"
+  })
+}
+
 test "case, spaces and blank lines don't matter" with scenarios {
   with_server(() => { expect ask("a", "\n \r\n  READ \r") == ask("a", "read") })
 }
@@ -1034,8 +1062,10 @@ test "a restart begins vented, with no report" with scenarios {
     at_rest = ask("a", "read")
     fly_to("100 10")
     expect ask("a", "check 1") == "ok" and ask("a", "wait 10").starts_with("ok")
+    send_all(["rate altitude 500", "rate airspeed 60"])
     send_sigterm()
     start(arguments)
+    expect ask("b", "rate") == "ok altitude=max airspeed=max"
     expect ask("b", "read") == at_rest and ask("b", "report").starts_with("error no-check")
   })
 }

@@ -122,6 +122,22 @@ def run_interruptions():
     pilot.ask("vent")
 
 
+def run_rates():
+    # At the highest rate, each tick crosses 1667 rows. Its 333.333 Pa is rounded up to a count.
+    pilot = Client()
+    pilot.ask("rate altitude 100000")
+    pilot.ask("altitude 39000")
+    time.sleep(1.2)
+    pilot.ask("trend", "ok altitude=100000.2ft/min airspeed=0.0kt/min static=-200000.400Pa/min")
+
+    pilot.ask("rate altitude 1")
+    time.sleep(1.2)
+    pilot.ask("trend", "ok altitude=1.2ft/min airspeed=0.0kt/min static=-2.400Pa/min")
+    pilot.ask("ground")
+    pilot.ask("wait 20", "ok state=stable altitude=0.0ft airspeed=0.0kt")
+    pilot.ask("rate altitude max")
+
+
 def run_stall(server):
     pilot = Client()
 
@@ -180,6 +196,7 @@ try:
     assert server.stdout.readline().startswith("listening on")
     run_session()
     run_interruptions()
+    run_rates()
     run_stall(server)
     run_full()
     server.terminate()
