@@ -1,5 +1,4 @@
 // The state of the test set, and its rules. Nothing here waits or reads a clock.
-import arrays
 import ./air_table { AirTable, Quantity }
 import ./bench { Bench }
 import ./leak { Leak, Leaks }
@@ -342,7 +341,7 @@ pub fn TestSet.tick(edit self, air: AirTable) {
     @mode == old @mode and @last_check == old @last_check
   }
 
-  @recent = arrays.filled_by(i => if i == 0 { @hoses } else { @recent[i - 1] })
+  @recent = with_newest(@recent, @hoses)
   if @mode is :sealed(Progress { seconds, ticks }) {
     next = drifted(@bench, @leaks, @hoses)
     if not would_harm(@bench, @hoses, next) {
@@ -363,6 +362,12 @@ pub fn TestSet.tick(edit self, air: AirTable) {
   if @hoses == @target { @rested_ticks = min(@rested_ticks + 1, settling_ticks) }
   most = if @ignores_rates { ramp.whole_way } else { @rates.share(air, @hoses, @target) }
   @hoses = ramp.step(@bench, @leaks, @hoses, @target, most)
+}
+
+fn with_newest(recent: [Hoses; tick.per_second], newest: Hoses) -> [Hoses; tick.per_second] {
+  var shifted = [newest; tick.per_second]
+  for i in 1..tick.per_second { shifted[i] = recent[i - 1] }
+  shifted
 }
 
 fn would_harm(bench: Bench, from: Hoses, to: Hoses) -> Bool {
