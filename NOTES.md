@@ -1,10 +1,10 @@
 # Notes
 
 ## Open questions
-None.
+- Should a `limit` be refused when the hoses or their target are already beyond it, or when ground pressure is? The ticket that added `limit` lists no such refusal. But it also says that `limit` doesn't change the target, so accepting the first would break rule 1, and the second would set rule 6 against rule 1. Both are refused, with `static-limit` or `difference-limit`, and the earlier limit stands.
 
 ## Rules that must always hold
-1. The pressure difference between the hoses stays within the instrument's limits, and so does the static pressure.
+1. The pressure difference between the hoses stays within the instrument's limits, and so does the static pressure. Those include any that a client has set with `limit`.
 2. A ramp never moves a pressure faster than the instrument allows, or than the pump can manage against the leaks.
 3. Venting is refused until both hoses are near ground pressure.
 4. Changing the display units never alters a stored target by even one count.
@@ -16,6 +16,8 @@ None.
 10. Apart from `ground`, and two counts of rounding, no tick of a ramp changes the altitude or the airspeed faster than the rate that I set.
 11. No rate lets a ramp break the instrument's or the pump's limits, or slows `ground`.
 12. Changing the units never alters a stored rate.
+13. Only `limit` changes a limit. `ground`, `vent` and a change of units never do.
+14. No `limit` lets the hoses go anywhere that the bench file forbids.
 
 ## Other rules
 - The vent evens out the hoses at once. The bench's vent window is the step that its owner accepts.
@@ -25,11 +27,12 @@ None.
 - A rate's step is rounded up to a whole count, so the slowest rates run fast: 1 ft/min near the ground is 7 counts a tick and not 6.01. The pressure that follows along is rounded down, as in any ramp, and makes that up later.
 - `ground` ignores the rates until the stored target changes by a count or more, which a `hold` on the way down does too. Asking for ground pressure with `goto` keeps to them.
 - The vent's step counts in `trend` until ten more ticks have run.
-- The instrument's limits hold in a leak check too, which is abandoned before it would break one.
+- The instrument's limits hold in a leak check too, which is abandoned before it would break one. That goes for a `limit` too, even one that's set during the check.
+- A limit is stored as a pressure, and shown through the table as a target is. One that the pump couldn't reach is accepted.
 - Each connection has its own units. All else is shared, and nobody signs in.
 - A target command closes the vent, even if it asks for ground pressure. `hold` and `ground` leave an open vent open.
 - A leak stays as it was set until the next `leak` for that hose, and a check's outcome stays until the next check begins. A new target, a landing and the vent change neither.
-- A ramp or a leak check carries on when its client disconnects. Nothing is saved, so a restart begins vented, already at rest, and with both rates at `max`.
+- A ramp or a leak check carries on when its client disconnects. Nothing is saved, so a restart begins vented, already at rest, and with both rates and both limits at `max`.
 - The commands behind a `wait` that isn't interrupted still run once their client has closed the connection, so that `nc -N HOST PORT < script` works. The rest are dropped once a reply can't be delivered, so a killed script's closing `ground` may never run.
 - A wait whose time is up can still be interrupted until the server has noticed that, as after a stall. So what's behind it never runs after the `ground` that it raced with.
 - An interrupted client that isn't reading keeps its place, and gets its error when it reads on. It's cut off once it has read nothing for a minute. Nothing that it queued runs either way.
