@@ -14,12 +14,17 @@ const settling_ticks = 2 * tick.per_second
 // What the hoses are connected to: the open air, the pump, or nothing during a leak check.
 type Mode = vented | pumping | sealed(Progress)
 
+// The top of the instrument's scale, as clients have given it. A limit that's none is `max`, which
+// leaves the bench file's in force.
+pub data Limits { min_static: Difference? = none, max_difference: Difference? = none }
+
 pub type TestSet {
   pub readonly bench: Bench,
   pub readonly hoses: Hoses,
   pub readonly target: Hoses,
   pub readonly leaks: Leaks,
   recent: [Hoses; tick.per_second],  // the hoses as each of the latest ticks began, newest first
+  pub readonly limits: Limits = Limits {},
   pub readonly rates: Rates = Rates {},
   ignores_rates: Bool = false,  // from `ground` until the target next changes
   mode: Mode = :vented,
@@ -145,14 +150,19 @@ pub fn TestSet.hoses_a_second_ago(self) -> Hoses {
 }
 
 // Returns the limit that these pressures would break, if there is one.
-fn broken_limit(bench: Bench, static: Difference, difference: Difference) -> Refusal? {
+fn broken_limit(
+  bench: Bench,
+  limits: Limits,
+  static: Difference,
+  difference: Difference,
+) -> Refusal? {
   claim (result is none) == is_allowed(bench, static.units, static.units + difference.units)
 
-  if not (bench.instrument.min_static <= static <= bench.instrument.max_static) {
-    return :static_limit
-  }
+  min_static = limits.min_static else bench.instrument.min_static
+  if not (min_static <= static <= bench.instrument.max_static) { return :static_limit }
 
-  if not (bench.instrument.min_difference <= difference <= bench.instrument.max_difference) {
+  max_difference = limits.max_difference else bench.instrument.max_difference
+  if not (bench.instrument.min_difference <= difference <= max_difference) {
     return :difference_limit
   }
 
@@ -182,7 +192,7 @@ pub fn TestSet.aim(edit self, new_static: Difference?, new_difference: Differenc
   if @mode is :sealed(_) { fail Refusal.checking }
   static = new_static else @target.static
   difference = new_difference else @target.difference()
-  if broken_limit(@bench, static, difference) is some(limit) { fail limit }
+  if broken_limit(@bench, @limits, static, difference) is some(limit) { fail limit }
   @mode = :pumping
   @steer(Hoses { static, pitot: static + difference })
 }
@@ -229,6 +239,30 @@ fn TestSet.steer(edit self, target: Hoses) {
   @target = target
   @rested_ticks = 0
   @ignores_rates = false
+}
+
+// A limit that's none brings back the bench file's. Any other has to leave room for the hoses, for
+// their target and for the ground, or the instrument would be taken past it.
+pub fn TestSet.set_limit(edit self, quantity: Quantity, limit: Difference?) {
+  match quantity {
+    :altitude => {
+      needed = min(min(@hoses.static, @target.static), @bench.ground)
+      if limit is some(static) and not (@bench.instrument.min_static <= static <= needed) {
+        fail Refusal.static_limit
+      }
+
+      @limits.min_static = limit
+    }
+    :airspeed => {
+      needed = max(max(@hoses.difference(), @target.difference()), 0)
+      if limit is some(difference)
+          and not (needed <= difference <= @bench.instrument.max_difference) {
+        fail Refusal.difference_limit
+      }
+
+      @limits.max_difference = limit
+    }
+  }
 }
 
 // A rate that's none is removed.
@@ -344,7 +378,7 @@ pub fn TestSet.tick(edit self, air: AirTable) {
   @recent = with_newest(@recent, @hoses)
   if @mode is :sealed(Progress { seconds, ticks }) {
     next = drifted(@bench, @leaks, @hoses)
-    if not would_harm(@bench, @hoses, next) {
+    if not would_harm(@bench, @limits, @hoses, next) {
       @hoses = next
       if ticks + 1 < seconds * tick.per_second {
         @mode = :sealed(Progress { seconds, ticks: ticks + 1 })
@@ -370,8 +404,9 @@ fn with_newest(recent: [Hoses; tick.per_second], newest: Hoses) -> [Hoses; tick.
   shifted
 }
 
-fn would_harm(bench: Bench, from: Hoses, to: Hoses) -> Bool {
-  broken_limit(bench, to.static, to.difference()) is not none or is_too_sudden(bench, from, to)
+fn would_harm(bench: Bench, limits: Limits, from: Hoses, to: Hoses) -> Bool {
+  broken_limit(bench, limits, to.static, to.difference()) is not none
+    or is_too_sudden(bench, from, to)
 }
 
 // A check is abandoned just when the leaks would break a limit. Otherwise they alone move the

@@ -54,6 +54,62 @@ test "a second ago is ten ticks ago, and the time before the start was spent at 
   }
 }
 
+test "a target may be at a limit, but not a count beyond it" {
+  var set = TestSet.new(example_bench())
+  set.set_limit(:altitude, 90_000)
+  set.set_limit(:airspeed, 4000)
+  expect set.aim(89_999.999, 4000) fails Refusal.static_limit
+  expect set.aim(90_000, 4000.001) fails Refusal.difference_limit
+  set.aim(90_000, 4000)
+}
+
+test "a limit may be at the bench file's, but not a count beyond it" {
+  var set = TestSet.new(example_bench())
+  expect set.set_limit(:altitude, 10_999.999) fails Refusal.static_limit
+  expect set.set_limit(:airspeed, 36_000.001) fails Refusal.difference_limit
+  set.set_limit(:altitude, 11_000)
+  set.set_limit(:airspeed, 36_000)
+  expect set.limits == Limits { min_static: 11_000, max_difference: 36_000 }
+}
+
+test "a limit has to leave room for both ends of a ramp" {
+  var set = TestSet.new(example_bench())
+  set.aim(90_000, 4000)
+  if each(false, true) {
+    set.settle()
+    set.go_to_ground()
+  }
+
+  expect set.set_limit(:altitude, 90_000.001) fails Refusal.static_limit
+  expect set.set_limit(:airspeed, 3999.999) fails Refusal.difference_limit
+  set.set_limit(:altitude, 90_000)
+  set.set_limit(:airspeed, 4000)
+}
+
+test "a limit has to leave room for the ground, wherever the hoses are" {
+  var set = stable_at(105_000, -100)
+  expect set.set_limit(:altitude, 101_325.001) fails Refusal.static_limit
+  expect set.set_limit(:airspeed, -0.001) fails Refusal.difference_limit
+  set.set_limit(:altitude, 101_325)
+  set.set_limit(:airspeed, 0)
+  set.go_to_ground()
+  set.settle()
+  set.vent()
+}
+
+test "a leak check is abandoned before it passes a limit, even one that's set meanwhile" {
+  var set = stable_at(91_325, 0)
+  set.set_leaks(static: 0, pitot: 60)  // This is about 10 Pa in a tick.
+  set.start_leak_check(10)
+  set.watch(1)
+  expect set.set_limit(:airspeed, 9.999) fails Refusal.difference_limit
+  set.set_limit(:airspeed, 19.99)
+  set.watch(1)
+  expect set.status() == :checking and set.hoses.difference() == 19.99
+  set.watch(1)
+  expect set.leak_report() fails Refusal.check_abandoned
+}
+
 type SomeStatic = Pressure where 10_000 <= it <= 107_000
 type SomeDifference = Difference where -300 <= it <= 37_000
 type SomeRate = PerMinute where 0.54 <= it <= 328_083.99  // from 1 km/h/min to 100,000 m/min
@@ -63,6 +119,8 @@ type Action =
   | aim(SomeStatic?, SomeDifference?)
   | set_leaks(Leak?, Leak?)
   | set_rate(Quantity, SomeRate?)
+  | limit_altitude(SomeStatic?)
+  | limit_airspeed(SomeDifference?)
   | check(u8)
   | hold
   | go_to_ground
@@ -75,6 +133,8 @@ fn TestSet.attempt(edit self, action: Action) {
     :aim(static, difference) => @aim(static, difference)
     :set_leaks(static, pitot) => @set_leaks(static, pitot)
     :set_rate(quantity, rate) => @set_rate(quantity, rate)
+    :limit_altitude(static) => @set_limit(:altitude, static)
+    :limit_airspeed(difference) => @set_limit(:airspeed, difference)
     :check(seconds) => @start_leak_check(Int(seconds) + 1)
     :hold => @hold()
     :go_to_ground => @go_to_ground()
@@ -84,12 +144,15 @@ fn TestSet.attempt(edit self, action: Action) {
   }
 }
 
-// Lets time pass, and checks the example instrument's limits by their numbers.
+// Lets time pass, and checks the example instrument's limits by their numbers, and the clients'
+// too.
 fn TestSet.watch(edit self, ticks: Int) {
   for _ in 0..ticks {
     before = @hoses
     @tick(air)
     expect -200 <= @hoses.pitot - @hoses.static <= 36_000 and 11_000 <= @hoses.static <= 106_000
+    if @limits.min_static is some(lowest) { expect @hoses.static >= lowest }
+    if @limits.max_difference is some(highest) { expect @hoses.pitot - @hoses.static <= highest }
     expect (@hoses.static - before.static).abs() <= 40
     expect ((@hoses.pitot - before.pitot) - (@hoses.static - before.static)).abs() <= 25
   }
