@@ -42,6 +42,13 @@ pub fn parse(text: Str) -> AirTable {
   AirTable { altitude: scale_of(:altitude, rows), airspeed: scale_of(:airspeed, rows) }
 }
 
+pub fn AirTable.of_quantity(self, quantity: Quantity) -> read Scale {
+  match quantity {
+    :altitude => @altitude
+    :airspeed => @airspeed
+  }
+}
+
 fn scale_of(quantity: Quantity, all_rows: [Row]) -> Scale {
   rows = all_rows.filter(row => row.quantity == quantity).sorted_by(row => row.value)
   if rows.size < 2 { fail BadTable.too_few_rows(quantity) }

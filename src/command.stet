@@ -10,7 +10,7 @@ pub type Seconds = Int where 0 <= it <= 86_400
 // Per minute.
 pub type TypedRate = Amount where 1 <= it <= 100_000
 
-// Altitudes, airspeeds and rates are in the connection's units.
+// Altitudes, airspeeds, rates and limits are in the connection's units.
 pub type Command =
   | read_hoses
   | read_target
@@ -18,6 +18,8 @@ pub type Command =
   | aim(altitude: Amount?, airspeed: Amount?)
   | read_rates
   | set_rate(Quantity, TypedRate?)
+  | read_limits
+  | set_limit(Quantity, Amount?)
   | hold
   | go_to_ground
   | vent
@@ -37,6 +39,7 @@ table Verb | usage: Str {
   altitude | "altitude ALTITUDE"
   airspeed | "airspeed AIRSPEED"
   rate     | "rate [altitude|airspeed PER_MINUTE|max]"
+  limit    | "limit [altitude|airspeed N|max]"
   hold     | "hold"
   ground   | "ground"
   vent     | "vent"
@@ -65,6 +68,9 @@ fn with_arguments(verb: Verb, arguments: [Str]) -> Command? {
     (:rate, []) => :read_rates
     (:rate, [name, "max"]) => :set_rate(try Quantity.from_name(name), none)
     (:rate, [name, rate]) => :set_rate(try Quantity.from_name(name), try read_rate(rate))
+    (:limit, []) => :read_limits
+    (:limit, [name, "max"]) => :set_limit(try Quantity.from_name(name), none)
+    (:limit, [name, top]) => :set_limit(try Quantity.from_name(name), try Amount.read(top))
     (:hold, []) => :hold
     (:ground, []) => :go_to_ground
     (:vent, []) => :vent
@@ -93,6 +99,8 @@ expect parse("airspeed 80") == :aim(none, 80)
 expect parse("rate altitude 1") == :set_rate(:altitude, 1)
 expect parse("rate airspeed 100000") == :set_rate(:airspeed, 100_000)
 expect parse("Rate Airspeed MAX") == :set_rate(:airspeed, none)
+expect parse("limit altitude 20000.5") == :set_limit(:altitude, 20_000.5)
+expect parse("Limit Airspeed MAX") == :set_limit(:airspeed, none)
 expect parse("wait 86400") == :wait(86_400) and parse("check 86400") == :start_leak_check(86_400)
 expect parse("leak pitot 60000") == :set_leaks(none, 60_000)
 expect parse("leak static 0.001") == :set_leaks(0.001, none)

@@ -405,6 +405,9 @@ table Intrusion | line: Str {
   slow_climb    | "rate altitude 600"
   slow_speed    | "rate airspeed 60"
   fast_climb    | "rate altitude max"
+  low_ceiling   | "limit altitude 10"
+  top_speed     | "limit airspeed 5"
+  no_ceiling    | "limit altitude max"
   trend         | "trend"
   check         | "check 1"
   report        | "report"
@@ -436,15 +439,17 @@ test "whatever another client sends, a script reaches its own target or is stopp
 ) with scenarios {
   with_server(() => {
     fly_to(script.rests_at)
-    [_, target] = exchange("a", "{script.command}\ntarget\nwait 600\nhold\naltitude 30000\n", 2)
-      else panic("no answers")
+    queued = "hold\nlimit altitude max\naltitude 30000\n"
+    [_, target] =
+      exchange("a", "{script.command}\ntarget\nwait 600\n{queued}", 2) else panic("no answers")
     if intrude(intrusions, target) {
       left_at = ask("other", "target")
       expect_interrupted("a")
       wait(20s)
       expect ask("other", "target") == left_at and field(left_at, "altitude") != "30000.0ft"
     } else {
-      expect exchange("a", "", 3) == ["ok state=stable {target.trim_prefix("ok ")}", "ok", "ok"]
+      expect exchange("a", "", 4)
+        == ["ok state=stable {target.trim_prefix("ok ")}", "ok", "ok", "ok"]
     }
   })
 }
@@ -810,6 +815,127 @@ test "a leak may outrun a rate, but regaining the target keeps to it" with scena
   })
 }
 
+const no_limits = "ok altitude=max airspeed=max"
+
+test "limits are shared, and leave the vent open" with scenarios {
+  with_server(() => {
+    expect ask("a", "limit") == no_limits
+    for arguments_after_limit in [
+      "altitude",
+      "5000",
+      "static 5000",
+      "max",
+      "static max",
+      "altitude high",
+      "altitude 1.0001",
+      "altitude 5000 max",
+    ] {
+      expect ask("a", "limit {arguments_after_limit}").starts_with("error usage ")
+      expect ask("a", "limit") == no_limits
+    }
+
+    expect ask("a", "limit altitude 20000") == "ok" and ask("a", "limit airspeed 160") == "ok"
+    expect ask("b", "limit") == "ok altitude=20000.0ft airspeed=160.0kt"
+    expect field(ask("b", "read"), "state") == "vented"
+  })
+}
+
+test "an airspeed beyond the limit is refused, and one at it is taken" with scenarios {
+  with_server(() => {
+    send_all(["limit airspeed 160"])
+    for line in ["airspeed 160.001", "goto 100 400"] {
+      expect ask("b", line).starts_with("error difference-limit ")
+    }
+
+    expect field(ask("b", "read"), "state") == "vented"
+    expect ask("b", "airspeed 160") == "ok"
+    expect ask("b", "target")
+      == "ok altitude=0.0ft airspeed=160.0kt static=101325.000Pa pitot=105535.800Pa "
+        + "difference=4210.800Pa"
+  })
+}
+
+test "an altitude beyond the limit is refused, until `max` brings back the bench's" with scenarios {
+  with_server(() => {
+    send_all(["limit altitude 300"])
+    expect ask("a", "altitude 301").starts_with("error static-limit ")
+    expect ask("a", "altitude 300") == "ok"
+    expect ask("a", "wait 10")
+      == "ok state=stable altitude=300.0ft airspeed=0.0kt static=100242.480Pa "
+        + "pitot=100242.480Pa difference=0.000Pa"
+    expect ask("a", "altitude -500") == "ok"
+    expect ask("a", "limit altitude max") == "ok" and ask("a", "altitude 301") == "ok"
+    expect ask("a", "altitude 55000").starts_with("error static-limit ")
+  })
+}
+
+test "limits are in the connection's units, and outlast units, `ground` and `vent`" with scenarios {
+  with_server(() => {
+    send_all(["units m km/h", "limit altitude 3048", "limit airspeed 185.2"])
+    expect ask("a", "limit") == "ok altitude=3048.0m airspeed=185.2km/h"
+    send_all(["ground", "vent", "units ft mph"])
+    expect ask("b", "limit") == "ok altitude=10000.0ft airspeed=100.0kt"
+  })
+}
+
+test "a later limit replaces an earlier one, unless it's refused" with scenarios {
+  with_server(() => {
+    for knots in [100, 200, 150] {
+      expect ask("a", "limit airspeed {knots}") == "ok"
+      expect field(ask("a", "limit"), "airspeed") == "{knots}.0kt"
+    }
+
+    for (line, code) in [
+      ("limit altitude 60001", "off-table"),
+      ("limit altitude 9e15", "off-table"),
+      ("limit airspeed -1", "off-table"),
+      ("limit altitude 55000", "static-limit"),
+      ("limit airspeed 480", "difference-limit"),
+    ] {
+      expect ask("a", line).starts_with("error {code} ")
+      expect ask("a", "limit") == "ok altitude=max airspeed=150.0kt"
+    }
+  })
+}
+
+test "a limit doesn't interrupt a wait, or restart the settling time" with scenarios {
+  with_server(() => {
+    since = checkpoint()
+    send_all(["altitude 300\nwait 10"])
+    wait(1s)
+    expect ask("b", "limit altitude 5000") == "ok"
+    readings =
+      "altitude=300.0ft airspeed=0.0kt static=100242.480Pa pitot=100242.480Pa difference=0.000Pa"
+    expect_stable(readings, since.at, 4.8)
+    expect ask("b", "limit airspeed 160") == "ok" and field(ask("b", "read"), "state") == "stable"
+  })
+}
+
+test "a limit is refused while the target, the hoses or the ground is beyond it" with scenarios {
+  (line, code) =
+    each(("limit altitude 500", "static-limit"), ("limit airspeed 50", "difference-limit"))
+  with_server(() => {
+    send_all(["goto 1000 100"])
+    expect ask("b", line).starts_with("error {code} ")
+    send_all(["wait 60", "ground"])
+    expect ask("b", line).starts_with("error {code} ")
+    send_all(["altitude -1000", "wait 60"])
+    expect ask("b", "limit altitude -500").starts_with("error static-limit ")
+    expect ask("b", "limit") == no_limits and ask("b", line) == "ok"
+  })
+}
+
+test "of a limit and a target beyond it that are sent at once, just one is taken" with scenarios {
+  with_server(() => {
+    lines = ["limit airspeed 160", "airspeed 400"]
+    answers = simulate(only: [], () => tasks.map(lines, line => ask(line, line)))
+    sorted = answers.sorted()
+    expect sorted[0].starts_with("error difference-limit ") and sorted[1] == "ok"
+    expect (field(ask("a", "limit"), "airspeed"), field(ask("a", "target"), "airspeed"))
+      == if answers[0] == "ok" { ("160.0kt", "0.0kt") } else { ("max", "400.0kt") }
+  })
+}
+
 test "each connection types and reads in its own units" with scenarios {
   with_server(() => {
     expect ask("a", "units m KM/H hpa") == "ok altitude=m airspeed=km/h pressure=hPa"
@@ -1062,9 +1188,10 @@ test "a restart begins vented, with no report" with scenarios {
     at_rest = ask("a", "read")
     fly_to("100 10")
     expect ask("a", "check 1") == "ok" and ask("a", "wait 10").starts_with("ok")
-    send_all(["rate altitude 500", "rate airspeed 60"])
+    send_all(["rate altitude 500", "rate airspeed 60", "limit altitude 5000", "limit airspeed 160"])
     send_sigterm()
     start(arguments)
+    expect ask("b", "limit") == no_limits
     expect ask("b", "rate") == "ok altitude=max airspeed=max"
     expect ask("b", "read") == at_rest and ask("b", "report").starts_with("error no-check")
   })

@@ -1,11 +1,12 @@
 // The text of the replies. Each is one line, which begins with `ok` or with `error` and a code.
-import ./air_table { AirTable, Amount }
+import ./air_table { AirTable, Amount, Scale }
 import ./command { BadLine }
 import ./figures { Figures }
 import ./leak_check { Report }
+import ./pressure { Difference }
 import ./rates { PerMinute, Rates }
 import ./refusal { Refusal }
-import ./test_set { TestSet }
+import ./test_set { Limits, TestSet }
 import ./units { Unit, Units }
 
 pub const ok = "ok"
@@ -47,6 +48,17 @@ pub fn chosen_rates(rates: Rates, units: Units) -> Text {
 
 fn rate(limit: PerMinute?, unit: Unit) -> Text {
   if limit is some(known) { "{unit.show_amount(known)}/min" } else { "max" }
+}
+
+pub fn chosen_limits(limits: Limits, air: AirTable, units: Units) -> Text {
+  altitude = top_of_scale(limits.min_static, air.altitude, units.altitude)
+  airspeed = top_of_scale(limits.max_difference, air.airspeed, units.airspeed)
+  "ok altitude={altitude} airspeed={airspeed}"
+}
+
+fn top_of_scale(limit: Difference?, scale: Scale, unit: Unit) -> Text {
+  pressure = limit else return "max"
+  unit.show_amount(scale.amount_at(pressure) else panic("a limit comes from the table"))
 }
 
 pub fn chosen_units(units: Units) -> Text {

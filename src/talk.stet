@@ -135,6 +135,11 @@ fn run(
       rate = rate_for(units.of_quantity(quantity), typed)
       change(:other, set => set.set_rate(quantity, rate))
     }
+    :read_limits => reply.chosen_limits(live.snapshot().limits, air, units)
+    :set_limit(quantity, typed) => {
+      limit = pressure_for(air.of_quantity(quantity), units.of_quantity(quantity), typed)
+      change(:other, set => set.set_limit(quantity, limit))
+    }
     :hold => change(:stop, set => set.hold())
     :go_to_ground => change(:stop, set => set.go_to_ground())
     :vent => change(:stop, set => set.vent())
