@@ -71,7 +71,7 @@ fn run(
     live.change never called
   }
 
-  claim if request is :read_trend | :read_rates { live.change never called }
+  claim if request is :read_trend | :read_rates | :read_limits { live.change never called }
 
   // Nothing else changes this connection's units.
   claim if request is not :choose_units(_) { units == old units }
@@ -91,6 +91,10 @@ fn run(
 
   claim before TestSet.set_rate(_, quantity, rate) {
     request is :set_rate(named, typed) and quantity == named and (rate is none) == (typed is none)
+  }
+
+  claim before TestSet.set_limit(_, quantity, limit) {
+    request is :set_limit(named, typed) and quantity == named and (limit is none) == (typed is none)
   }
 
   claim before TestSet.hold(_) { request is :hold }
@@ -113,6 +117,7 @@ fn run(
     match request {
       :aim(_, _) => TestSet.aim returned _
       :set_rate(_, _) => TestSet.set_rate called
+      :set_limit(_, _) => TestSet.set_limit returned _
       :hold => TestSet.hold called
       :vent => TestSet.vent returned _
       :set_leaks(_, _) => TestSet.set_leaks returned _
@@ -219,7 +224,7 @@ fn turn_away(socket: net.Conn) {
   claim after asks_for_ground(_) returned true { TestSet.go_to_ground called }
   claim TestSet.aim never called and TestSet.hold never called and TestSet.vent never called
   claim TestSet.set_leaks never called and TestSet.start_leak_check never called
-  claim TestSet.set_rate never called
+  claim TestSet.set_rate never called and TestSet.set_limit never called
   claim never uses TestSet.new
 
   if asks_for_ground(socket) {

@@ -31,7 +31,7 @@ pub type TestSet {
   last_check: Outcome? = none,
   rested_ticks: Int = settling_ticks,  // how long the hoses have been on target, up to that limit
 }
-  // Neither the hoses nor their target is ever outside the instrument's limits or the pump's range.
+  // Neither the hoses nor their target is ever outside the bench file's limits or the pump's range.
   claim is_allowed(@bench, @hoses.static.units, @hoses.pitot.units)
   claim is_allowed(@bench, @target.static.units, @target.pitot.units)
   claim ramp.can_hold(@bench, @leaks, @hoses)
@@ -40,6 +40,13 @@ pub type TestSet {
   claim every method except [tick] { @recent == old @recent }
   claim every method except [set_leaks] { @leaks == old @leaks }
   claim every method except [aim, hold, go_to_ground, vent, steer] { @target == old @target }
+
+  // Nor are they ever beyond a limit that a client has set, and no such limit shuts out the ground.
+  claim is_within(@limits, @hoses.static.units, @hoses.pitot.units)
+  claim is_within(@limits, @target.static.units, @target.pitot.units)
+  claim is_within(@limits, @bench.ground.units, @bench.ground.units)
+  claim is_no_looser(@limits, @bench)
+  claim every method except [set_limit] { @limits == old @limits }
 
   // Nothing else changes a rate. They're ignored from `ground` or `vent` until the target changes.
   claim every method except [set_rate] { @rates == old @rates }
@@ -106,6 +113,16 @@ spec fn is_allowed(bench: Bench, static: Int, pitot: Int) -> Bool {
     and bench.pump.min.units <= pitot <= bench.pump.max.units
 }
 
+spec fn is_within(limits: Limits, static: Int, pitot: Int) -> Bool {
+  (if limits.min_static is some(lowest) { static >= lowest.units })
+    and (if limits.max_difference is some(highest) { pitot - static <= highest.units })
+}
+
+spec fn is_no_looser(limits: Limits, bench: Bench) -> Bool {
+  (if limits.min_static is some(lowest) { lowest >= bench.instrument.min_static })
+    and (if limits.max_difference is some(highest) { highest <= bench.instrument.max_difference })
+}
+
 spec fn is_near_ground(bench: Bench, hoses: Hoses) -> Bool {
   low = bench.ground.units - bench.vent_window.units
   high = bench.ground.units + bench.vent_window.units
@@ -116,6 +133,7 @@ pub fn TestSet.new(bench: Bench) -> TestSet {
   claim result.bench == bench and result.leaks == bench.first_leaks
   claim result.mode is :vented and result.last_check is none and result.is_stable()
   claim result.rates == Rates { altitude: none, airspeed: none }
+  claim result.limits == Limits { min_static: none, max_difference: none }
   claim every hoses in result.recent { hoses == result.hoses }
 
   ground = bench.at_ground()
@@ -156,7 +174,11 @@ fn broken_limit(
   static: Difference,
   difference: Difference,
 ) -> Refusal? {
-  claim (result is none) == is_allowed(bench, static.units, static.units + difference.units)
+  proved require is_no_looser(limits, bench)
+  spec pitot_counts = static.units + difference.units
+  claim (result is none)
+    == (is_allowed(bench, static.units, pitot_counts)
+      and is_within(limits, static.units, pitot_counts))
 
   min_static = limits.min_static else bench.instrument.min_static
   if not (min_static <= static <= bench.instrument.max_static) { return :static_limit }
@@ -180,7 +202,8 @@ pub fn TestSet.aim(edit self, new_static: Difference?, new_difference: Differenc
   spec difference_asked = (new_difference else (old @target).difference()).units
   claim succeeds
     == (old @mode is not :sealed(_)
-      and is_allowed(@bench, static_asked, static_asked + difference_asked))
+      and is_allowed(@bench, static_asked, static_asked + difference_asked)
+      and is_within(@limits, static_asked, static_asked + difference_asked))
   claim if succeeds {
     @target.static.units == static_asked and @target.difference().units == difference_asked
   } else {
@@ -233,6 +256,7 @@ pub fn TestSet.vent(edit self) {
 
 fn TestSet.steer(edit self, target: Hoses) {
   proved require is_allowed(@bench, target.static.units, target.pitot.units)
+  proved require is_within(@limits, target.static.units, target.pitot.units)
   proved require @mode is :pumping or target == @target
 
   if target == @target { return }
@@ -244,6 +268,20 @@ fn TestSet.steer(edit self, target: Hoses) {
 // A limit that's none brings back the bench file's. Any other has to leave room for the hoses, for
 // their target and for the ground, or the instrument would be taken past it.
 pub fn TestSet.set_limit(edit self, quantity: Quantity, limit: Difference?) {
+  spec asked = Limits {
+    min_static: if quantity is :altitude { limit } else { old @limits.min_static },
+    max_difference: if quantity is :airspeed { limit } else { old @limits.max_difference },
+  }
+
+  claim succeeds
+    == (is_no_looser(asked, @bench)
+      and is_within(asked, @hoses.static.units, @hoses.pitot.units)
+      and is_within(asked, @target.static.units, @target.pitot.units)
+      and is_within(asked, @bench.ground.units, @bench.ground.units))
+  claim if limit is none { succeeds }
+  claim @limits == if succeeds { asked } else { old @limits }
+  claim self == TestSet { ..old self, limits: @limits }
+
   match quantity {
     :altitude => {
       needed = min(min(@hoses.static, @target.static), @bench.ground)
@@ -405,6 +443,8 @@ fn with_newest(recent: [Hoses; tick.per_second], newest: Hoses) -> [Hoses; tick.
 }
 
 fn would_harm(bench: Bench, limits: Limits, from: Hoses, to: Hoses) -> Bool {
+  proved require is_no_looser(limits, bench)
+
   broken_limit(bench, limits, to.static, to.difference()) is not none
     or is_too_sudden(bench, from, to)
 }
@@ -414,6 +454,7 @@ fn would_harm(bench: Bench, limits: Limits, from: Hoses, to: Hoses) -> Bool {
 spec fn is_next_in_check(before: TestSet, progress: Progress, after: TestSet) -> Bool {
   end = drifted(before.bench, before.leaks, before.hoses)
   is_safe = is_allowed(before.bench, end.static.units, end.pitot.units)
+    and is_within(before.limits, end.static.units, end.pitot.units)
     and ramp.is_gentle(before.bench, before.hoses, end)
   if not is_safe { return after.last_check == :abandoned }
 
