@@ -138,6 +138,20 @@ def run_rates():
     pilot.ask("rate altitude max")
 
 
+def run_limits():
+    # These are the table's last rows.
+    pilot = Client()
+    pilot.ask("limit altitude 39999.901", "error off-table")
+    pilot.ask("limit altitude 39999.9")
+    pilot.ask("limit airspeed 200")
+    pilot.ask("limit", "ok altitude=39999.9ft airspeed=200.0kt\n")
+
+    pilot.ask("limit altitude 100")
+    pilot.ask("altitude 100.001", "error static-limit")
+    pilot.ask("limit altitude max")
+    pilot.ask("limit airspeed max")
+
+
 def run_stall(server):
     pilot = Client()
 
@@ -197,6 +211,7 @@ try:
     run_session()
     run_interruptions()
     run_rates()
+    run_limits()
     run_stall(server)
     run_full()
     server.terminate()
