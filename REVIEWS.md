@@ -22,3 +22,23 @@ These could hurt a user, though none breaks a written rule. The likeliest come f
 8. **A full server takes only `ground`, and may be slow to.** `hold` gets `error server-full`. With 512 file descriptors and 400 silent newcomers ahead of it, `ground` took 5 s.
 
 The owner has already accepted three more, which behave as NOTES.md says: the vent's step (89 Pa at once, where a tick may move 25 Pa), a leak under 0.3 Pa/min reading as 0, and 1 ft/min running 16% fast.
+
+## 2027-01-07, at bf4553c
+**No bug found.** This review looked where the one above didn't. Everything was run on the built server, with the example files unless it says otherwise.
+
+### What was tried
+- 40 random benches and uneven tables, with random leaks, rates and units, watching 44,000 ticks. No tick broke the instrument's limits. 688 leak checks and 7,240 trends matched a separate model, down to which checks were abandoned.
+- An hour of real time: a 61-minute climb at 500 ft/min, `check 3650`, waits of over an hour, and an idle connection. Each ended on time, and memory stayed at 3.3 MB.
+- 4,800 waits whose timeout or stable readings raced another client's `hold`, `ground`, `vent` or new target. Each interrupted client was closed, and got no further answer.
+- Stalls of 15 s during a flood, and one of 70 s across a leak check, a wait and half a line. A second server on the same port, and a shutdown during a wait.
+- 400,000 commands behind a wait, a million waits on one connection, 25 s of blank lines, and up to 20,000 unread answers ahead of a line that closes the connection. No answer was lost, and nor was any of 500 `ground`s from clients that hung up at once.
+- Tables as a spreadsheet might save them (thousands marks, extra decimals, UTF-16, blank rows, extra or reordered columns), a bench with a repeated key, and ground pressures of 83,400 and 103,000 Pa. Each bad file in these was refused with a reason.
+
+### For the owner to decide
+These could hurt a user, though none breaks a written rule. The likeliest come first.
+1. **A script that's sent whole runs on after a refused command.** With `limit airspeed 160kt` and then `airspeed 400`, the first gets `error usage` and the hoses go to 400 kt. After a refused `altitude 2000.0001`, `wait 60` gets `ok state=stable` at the earlier test point.
+2. **`wait 60.0` gets `error usage`, so the script doesn't wait.** So do `wait 0.5` and `check 2.5`, while `altitude 1000.000000` is taken. No document says that seconds have to be whole, and NOTES.md says only that numbers have at most three decimal places.
+3. **A table that's cut short inside its last number can load, and give wrong pressures without warning.** Put the altitude rows last, and end the file at `altitude,20000,4656` in place of `46563.2`. `altitude 19500` then aims at 26,602 Pa, which is about 32,700 ft, and `target` shows `altitude=19500.0ft`. The only sign is that the file has no last newline. A stray `"` at the start of one cell in a column of notes, with another ending a later one, silently drops the rows between them too.
+4. **A rate doesn't hold until the hoses reach the table** (README.md names this gap). With a table that begins at 0 ft and a ground pressure of 103,000 Pa, `rate altitude 500` and `altitude 1000` climb 13 times too fast for the first 4 s, which could peg a vertical speed indicator. `trend` shows `altitude=off-table` meanwhile.
+5. **A connection that's kept open just for `ground` can lose its place.** If it has sent nothing when the server fills (320 clients, with 512 file descriptors), it's turned away. Its `ground` three seconds later reads `error server-full`, and the target stays at 30,000 ft. A connection that has sent one command keeps its place.
+6. **Rounding can make a ramp 12% slow, when the other rate is nearly as tight and only a few counts a tick.** From 49,000 ft, `rate airspeed 200`, `rate altitude 1` and `goto 49000.49 200` take 67 s. The airspeed rate is the tightest all the way, which gives 60.9 s at most. It isn't counted as a bug because the static pressure loses under a count a tick, and NOTES.md allows two.
