@@ -69,6 +69,19 @@ fn expect_interrupted(connection: Str) {
   expect rest.bytes().utf8_lossy().lines().size == 1 and rest.is_closed()
 }
 
+// Sends the input, and returns all that arrives before the server closes the connection.
+fn last_answers(connection: Str, input: Str) -> List<Text> {
+  rest = write_bytes_until(connection, input, 1s, so_far => so_far.is_closed())
+  expect rest.is_closed()
+  rest.bytes().utf8_lossy().lines().map(line => "{line}")
+}
+
+// Expects the lines to get just one answer, which is that error, and the connection to be closed.
+fn expect_closing_error(connection: Str, lines: Str, code: Str) {
+  answers = last_answers(connection, "{lines}\n")
+  expect answers.size == 1 and answers[0].starts_with("error {code} ")
+}
+
 // Freezes the server for a while, and returns a second before it runs again.
 fn stall(time: Duration) {
   scenarios.main_host().pause(time)
@@ -933,6 +946,27 @@ test "of a limit and a target beyond it that are sent at once, just one is taken
     expect sorted[0].starts_with("error difference-limit ") and sorted[1] == "ok"
     expect (field(ask("a", "limit"), "airspeed"), field(ask("a", "target"), "airspeed"))
       == if answers[0] == "ok" { ("160.0kt", "0.0kt") } else { ("max", "400.0kt") }
+  })
+}
+
+test "a script stops at a mistyped limit" with scenarios {
+  with_server(() => {
+    expect_closing_error("a", "limit airspeed 160kt\nairspeed 400", "usage")
+    expect field(ask("b", "read"), "state") == "vented"
+    expect ask("b", "limit airspeed 160") == "ok"
+    expect ask("b", "airspeed 400").starts_with("error difference-limit ")
+    expect ask("b", "limit") == "ok altitude=max airspeed=160.0kt"
+  })
+}
+
+test "a refused limit leaves the target, the limits and another client's wait" with scenarios {
+  with_server(() => {
+    expect ask("a", "goto 300 20") == "ok"
+    expect write_bytes("c", "wait 10\n", 100ms).bytes().is_empty()
+    expect_closing_error("a", "limit altitude 100\naltitude 5000", "static-limit")
+    arrived = "ok state=stable altitude=300.0ft airspeed=20.0kt static=100242.480Pa "
+      + "pitot=100307.380Pa difference=64.900Pa"
+    expect exchange("c", "", 1) == [arrived] and ask("c", "limit") == no_limits
   })
 }
 
