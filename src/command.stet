@@ -50,6 +50,11 @@ table Verb | usage: Str {
   wait     | "wait SECONDS"
 }
 
+// Whether that's the line's first word, in any case and spacing.
+pub spec fn begins_with(line: Str, word: Str) -> Bool {
+  line.lower_ascii().words().list().first() == some(word)
+}
+
 pub fn parse(line: Str) -> Command {
   lower = line.lower_ascii()
   words = lower.words().list()

@@ -35,6 +35,12 @@ pub fn handle_connection(edit connection: listener.Connection, air: AirTable) {
   // Nothing that was queued behind an interrupted wait is ever run.
   claim before run(_, _, _, _) { wait_until_stable never failed Refusal.interrupted }
 
+  // Nor is anything that was sent after a refused `limit`, which may have been its only guard.
+  claim before run(_, _, _, _) {
+    (every command.parse(line) failed _ { not command.begins_with(line, "limit") })
+      and (every run(_, _, request, _) failed _ { request is not :set_limit(_, _) | :read_limits })
+  }
+
   var units = Units.new()
   loop {
     connection.mark_idle()  // A shutdown doesn't wait for a connection that is between requests.
