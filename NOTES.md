@@ -1,7 +1,7 @@
 # Notes
 
 ## Open questions
-- Should a `limit` be refused when the hoses or their target are already beyond it, or when ground pressure is? The ticket that added `limit` lists no such refusal. But it also says that `limit` doesn't change the target, so accepting the first would break rule 1, and the second would set rule 6 against rule 1. Both are refused, with `static-limit` or `difference-limit`, and the earlier limit stands.
+None.
 
 ## Rules that must always hold
 1. The pressure difference between the hoses stays within the instrument's limits, and so does the static pressure. Those include any that a client has set with `limit`.
@@ -18,6 +18,8 @@
 12. Changing the units never alters a stored rate.
 13. Only `limit` changes a limit. `ground`, `vent` and a change of units never do.
 14. No `limit` lets the hoses go anywhere that the bench file forbids.
+15. A `limit` that the hoses, their target or ground pressure is already beyond is refused.
+16. Nothing that a connection sent after a refused `limit` ever runs.
 
 ## Other rules
 - The vent evens out the hoses at once. The bench's vent window is the step that its owner accepts.

@@ -29,25 +29,25 @@ pub type Command =
   | choose_units(List<Unit>)
   | wait(timeout: Seconds)
 
-pub type BadLine = unknown_command | bad_arguments(usage: Text)
+pub type BadLine = unknown_command | bad_arguments(Verb)
 
-table Verb | usage: Str {
-  read     | "read"
-  target   | "target"
-  trend    | "trend"
-  goto     | "goto ALTITUDE AIRSPEED"
-  altitude | "altitude ALTITUDE"
-  airspeed | "airspeed AIRSPEED"
-  rate     | "rate [altitude|airspeed PER_MINUTE|max]"
-  limit    | "limit [altitude|airspeed N|max]"
-  hold     | "hold"
-  ground   | "ground"
-  vent     | "vent"
-  leak     | "leak static|pitot PERCENT_PER_MINUTE"
-  check    | "check SECONDS"
-  report   | "report"
-  units    | "units [ft|m] [kt|km/h|mph] [Pa|hPa|inHg]"
-  wait     | "wait SECONDS"
+pub table Verb | usage: Str {
+  read         | "read"
+  target       | "target"
+  trend        | "trend"
+  goto         | "goto ALTITUDE AIRSPEED"
+  altitude     | "altitude ALTITUDE"
+  airspeed     | "airspeed AIRSPEED"
+  rate         | "rate [altitude|airspeed PER_MINUTE|max]"
+  limit        | "limit [altitude|airspeed N|max]"
+  hold         | "hold"
+  ground       | "ground"
+  vent         | "vent"
+  leak         | "leak static|pitot PERCENT_PER_MINUTE"
+  check        | "check SECONDS"
+  report       | "report"
+  units        | "units [ft|m] [kt|km/h|mph] [Pa|hPa|inHg]"
+  wait         | "wait SECONDS"
 }
 
 // Whether that's the line's first word, in any case and spacing.
@@ -59,7 +59,7 @@ pub fn parse(line: Str) -> Command {
   lower = line.lower_ascii()
   words = lower.words().list()
   verb = Verb.from_name(words.first() else "") else fail BadLine.unknown_command
-  with_arguments(verb, words[1..]) else fail BadLine.bad_arguments(verb.usage)
+  with_arguments(verb, words[1..]) else fail BadLine.bad_arguments(verb)
 }
 
 fn with_arguments(verb: Verb, arguments: [Str]) -> Command? {
@@ -110,7 +110,7 @@ expect parse("wait 86400") == :wait(86_400) and parse("check 86400") == :start_l
 expect parse("leak pitot 60000") == :set_leaks(none, 60_000)
 expect parse("leak static 0.001") == :set_leaks(0.001, none)
 expect parse(each("check 86401", "vent now", "ground 0", "hold 1")) fails BadLine.bad_arguments(_)
-expect parse("goto 500") fails BadLine.bad_arguments("goto ALTITUDE AIRSPEED")
+expect parse("goto 500") fails BadLine.bad_arguments(:goto)
 expect parse("altitude 1.0001") fails BadLine.bad_arguments(_)
 expect parse(each("wait -1", "wait 86401", "wait 1.5", "check 0")) fails BadLine.bad_arguments(_)
 

@@ -830,6 +830,14 @@ test "a leak may outrun a rate, but regaining the target keeps to it" with scena
 
 const no_limits = "ok altitude=max airspeed=max"
 
+// Expects a new connection to be refused with that code, and to get no further.
+fn expect_refused_limit(line: Str, code: Str) {
+  before = ask("a", "target")
+  expect_closing_error("refused", "{line}\ngoto 7 7", code)
+  close("refused")
+  expect ask("a", "target") == before
+}
+
 test "limits are shared, and leave the vent open" with scenarios {
   with_server(() => {
     expect ask("a", "limit") == no_limits
@@ -843,7 +851,7 @@ test "limits are shared, and leave the vent open" with scenarios {
       "altitude 1.0001",
       "altitude 5000 max",
     ] {
-      expect ask("a", "limit {arguments_after_limit}").starts_with("error usage ")
+      expect_refused_limit("limit {arguments_after_limit}", "usage")
       expect ask("a", "limit") == no_limits
     }
 
@@ -905,7 +913,7 @@ test "a later limit replaces an earlier one, unless it's refused" with scenarios
       ("limit altitude 55000", "static-limit"),
       ("limit airspeed 480", "difference-limit"),
     ] {
-      expect ask("a", line).starts_with("error {code} ")
+      expect_refused_limit(line, code)
       expect ask("a", "limit") == "ok altitude=max airspeed=150.0kt"
     }
   })
@@ -929,11 +937,11 @@ test "a limit is refused while the target, the hoses or the ground is beyond it"
     each(("limit altitude 500", "static-limit"), ("limit airspeed 50", "difference-limit"))
   with_server(() => {
     send_all(["goto 1000 100"])
-    expect ask("b", line).starts_with("error {code} ")
+    expect_refused_limit(line, code)
     send_all(["wait 60", "ground"])
-    expect ask("b", line).starts_with("error {code} ")
+    expect_refused_limit(line, code)
     send_all(["altitude -1000", "wait 60"])
-    expect ask("b", "limit altitude -500").starts_with("error static-limit ")
+    expect_refused_limit("limit altitude -500", "static-limit")
     expect ask("b", "limit") == no_limits and ask("b", line) == "ok"
   })
 }

@@ -14,7 +14,7 @@ pub const ok = "ok"
 pub fn bad_line(problem: BadLine) -> Text {
   match problem {
     :unknown_command => "error unknown-command"
-    :bad_arguments(usage) => "error usage {usage}"
+    :bad_arguments(verb) => "error usage {verb.usage}"
   }
 }
 

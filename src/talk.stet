@@ -50,16 +50,16 @@ pub fn handle_connection(edit connection: listener.Connection, air: AirTable) {
     request = command.parse(line) catch problem {
       connection.send("{reply.bad_line(problem)}\n")
       if problem is :unknown_command { return }  // The client may speak some other protocol.
+      if problem is :bad_arguments(:limit) { return }
       continue
     }
 
     answer = run(edit connection, edit units, request, air) catch Refusal(reason) {
-      if reason is :interrupted {
-        connection.send("{reply.refused(reason)}\n")
-        return  // What's queued behind the wait was meant for a test point that was never reached.
-      }
+      connection.send("{reply.refused(reason)}\n")
 
-      reply.refused(reason)
+      // What's queued was meant for a test point that wasn't reached, or a limit that wasn't set.
+      if reason is :interrupted or request is :set_limit(_, _) { return }
+      continue
     }
 
     connection.send("{answer}\n")

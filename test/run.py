@@ -141,7 +141,7 @@ def run_rates():
 def run_limits():
     # These are the table's last rows.
     pilot = Client()
-    pilot.ask("limit altitude 39999.901", "error off-table")
+    Client().ask("limit altitude 39999.901", "error off-table")
     pilot.ask("limit altitude 39999.9")
     pilot.ask("limit airspeed 200")
     pilot.ask("limit", "ok altitude=39999.9ft airspeed=200.0kt\n")
@@ -150,6 +150,12 @@ def run_limits():
     pilot.ask("altitude 100.001", "error static-limit")
     pilot.ask("limit altitude max")
     pilot.ask("limit airspeed max")
+
+    # This script has queued far more than the sockets hold.
+    script = Client()
+    script.ask("limit airspeed 160kt\n" + "airspeed 200\n" * 2_000_000, "error usage ")
+    assert script.lines.readline() == ""
+    pilot.ask("target", "ok altitude=0.0ft airspeed=0.0kt")
 
 
 def run_stall(server):
