@@ -158,6 +158,44 @@ def run_limits():
     pilot.ask("target", "ok altitude=0.0ft airspeed=0.0kt")
 
 
+def run_slow_readers():
+    # No wait lasts long while the target keeps changing.
+    pilot = Client()
+    is_done = threading.Event()
+
+    def keep_interrupting():
+        while not is_done.wait(0.2):
+            pilot.ask("altitude 100")
+            pilot.ask("altitude 200")
+
+    pilot.ask("altitude 200")
+    interrupter = threading.Thread(target=keep_interrupting, daemon=True)
+    interrupter.start()
+
+    # For some of these counts, the last replies are written but don't fit in the client's socket.
+    # Each client sends more once the server has finished with it, and only then reads on.
+    endings = [("limit airspeed 160kt", "error usage "), ("wait 600", "error interrupted ")]
+    scripts = [(Client(), count, *ending) for count in range(250, 5000, 250) for ending in endings]
+    for script, count, line, _ in scripts:
+        script.send("read\n" * count + line)
+    time.sleep(4)
+    for script, *_ in scripts:
+        script.send("airspeed 200")
+
+    for script, count, _, error in scripts:
+        for _ in range(count):
+            script.expect("ok state=")
+        script.expect(error)
+        assert script.lines.readline() == ""
+        script.close()
+
+    is_done.set()
+    interrupter.join()
+    pilot.ask("target", "ok altitude=200.0ft airspeed=0.0kt")
+    pilot.ask("ground")
+    pilot.ask("wait 20", "ok state=stable altitude=0.0ft airspeed=0.0kt")
+
+
 def run_stall(server):
     pilot = Client()
 
@@ -218,6 +256,7 @@ try:
     run_interruptions()
     run_rates()
     run_limits()
+    run_slow_readers()
     run_stall(server)
     run_full()
     server.terminate()
