@@ -37,7 +37,7 @@ None.
 - A ramp or a leak check carries on when its client disconnects. Nothing is saved, so a restart begins vented, already at rest, and with both rates and both limits at `max`.
 - The commands behind a `wait` that isn't interrupted still run once their client has closed the connection, so that `nc -N HOST PORT < script` works. The rest are dropped once a reply can't be delivered, so a killed script's closing `ground` may never run.
 - A wait whose time is up can still be interrupted until the server has noticed that, as after a stall. So what's behind it never runs after the `ground` that it raced with.
-- An interrupted client that isn't reading keeps its place, and gets its error when it reads on. It's cut off once it has read nothing for a minute. Nothing that it queued runs either way.
+- A client that isn't reading when it's interrupted, or has a `limit` refused, keeps its place, and gets its error when it reads on. It's cut off once it has read nothing for a minute. Nothing that it queued runs either way.
 - Asking for the present target again doesn't restart the settling time.
 - If the machine stalls, the simulation makes up the ticks that it missed, so that it keeps real time. It does that before it takes any command that arrived meanwhile.
 - `units` reads all of its words. If one isn't a unit, the command is refused and changes nothing, and of two units of one kind the later wins.

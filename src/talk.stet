@@ -20,6 +20,8 @@ const max_line_size = 1024
 // that and the answer.
 const hearing_time = 1s
 
+const never_woken = tasks.Notify.new()  // for a wait that only input or its timeout ends
+
 pub const options: listener.Options = listener.Options {
   idle_timeout: 1h,  // A technician may spend a long time with the instrument between commands.
   read_timeout: 60s,
@@ -50,7 +52,7 @@ pub fn handle_connection(edit connection: listener.Connection, air: AirTable) {
     request = command.parse(line) catch problem {
       connection.send("{reply.bad_line(problem)}\n")
       if problem is :unknown_command { return }  // The client may speak some other protocol.
-      if problem is :bad_arguments(:limit) { return }
+      if problem is :bad_arguments(:limit) { break }
       continue
     }
 
@@ -58,11 +60,29 @@ pub fn handle_connection(edit connection: listener.Connection, air: AirTable) {
       connection.send("{reply.refused(reason)}\n")
 
       // What's queued was meant for a test point that wasn't reached, or a limit that wasn't set.
-      if reason is :interrupted or request is :set_limit(_, _) { return }
+      if reason is :interrupted or request is :set_limit(_, _) { break }
       continue
     }
 
     connection.send("{answer}\n")
+  }
+
+  let_replies_arrive(edit connection)
+}
+
+// Input that comes after the close resets the connection, which loses any replies that are still on
+// their way, and the listener only waits a few seconds. So this drops the input until the client's
+// machine has every reply, or has taken none for as long as a write may stall.
+fn let_replies_arrive(edit connection: listener.Connection) {
+  connection.flush()
+  var owed = Net.unacked_bytes(connection.socket), progress_at = Clock.monotonic()
+  while owed > 0 and Clock.monotonic() - progress_at < options.write_timeout {
+    connection.skip(connection.buffered_size())
+    connection.mark_idle()
+    _ = connection.wait_for_more_input_or(never_woken, 50ms, () => false)
+    still_owed = Net.unacked_bytes(connection.socket)
+    if still_owed < owed { progress_at = Clock.monotonic() }
+    owed = still_owed
   }
 }
 
