@@ -22,11 +22,11 @@ fn small_main() -> u8 {
   0
 }
 
-fn with_program(program: concurrent fn() -> u8, scenario: fn()) {
+fn with_program(program: concurrent fn() -> u8, scenario: fn(), table_text: Str = table_file) {
   scenarios.run(
     program,
     settings: arguments.map(word => word[..]),
-    files: [("bench.json", bench_file), ("table.csv", table_file)],
+    files: [("bench.json", bench_file), ("table.csv", table_text)],
     scenario,
   )
 }
@@ -1264,6 +1264,48 @@ test "a bad table is refused, with the place to look" with scenarios {
     .contains("doesn't from 1000.000 to 1500.000")
   expect startup_error(table_text: "quantity,value,pascals\nmach,1,2\n").contains("line 2")
   expect startup_error(table_text: "quantity,value,pascals\n").contains("two rows for altitude")
+}
+
+fn expect_static_pressure(table_text: Str, altitude: Int, pressure: Str) {
+  with_program(main, table_text: table_text, () => {
+    expect ask("a", "altitude {altitude}") == "ok"
+      and field(ask("a", "target"), "static") == pressure
+  })
+}
+
+// The example table, with its altitudes last, and only as far as 19,000 ft.
+fn rows_below_20000_ft() -> Text {
+  lines = table_file.lines()
+  airspeeds = lines.filter(line => line.starts_with("airspeed"))
+  "{lines[0]}\n{airspeeds.join("\n")}\n{lines[1..23].join("\n")}\n"
+}
+
+test "a table whose last line has no newline is refused" with scenarios {
+  last_row = each("altitude,20000,4656", "altitude,20000,46563.2")
+  expect startup_error(table_text: rows_below_20000_ft() + last_row)
+    .contains("check that the file is whole, and then add one")
+}
+
+test "a table's lines may end in LF or CRLF" with scenarios {
+  whole = rows_below_20000_ft() + "altitude,20000,46563.2\n"
+  expect_static_pressure(whole.replace("\n", each("\n", "\r\n")), 19_500, "47555.400Pa")
+}
+
+// The example table, with a column of notes that's empty but for these two.
+fn with_notes(at_5000_ft: Str, at_40000_ft: Str) -> Text {
+  table_file
+    .replace("\n", ",\n")
+    .replace("pascals,", "pascals,note")
+    .replace(",\naltitude,6000,", ",{at_5000_ft}\naltitude,6000,")
+    .replace(",\naltitude,41000,", ",{at_40000_ft}\naltitude,41000,")
+}
+
+test "a table with ditto marks for notes is refused" with scenarios {
+  expect startup_error(table_text: with_notes(`"`, `"`)).contains("line 9 ")
+}
+
+test "a table's note may be quoted within its line" with scenarios {
+  expect_static_pressure(with_notes(`"checked, 3"" hose"`, ""), 13_000, "61942.800Pa")
 }
 
 test "a shutdown doesn't wait for an idle or a waiting client" with scenarios {
