@@ -39,6 +39,62 @@ test "the widest table doesn't overflow" {
   expect air.altitude.pressure_for(999_999.999) == -999_999.999
 }
 
+test "wherever a table is cut short, it's refused or gives the whole table's pressures" {
+  rows = "{header}{airspeeds}{altitudes}altitude,2000,92000.5\nairspeed,101,16325\n"
+  text = rows.replace("\n", each("\n", "\r\n"))
+  whole = parse(text)
+  for size in 0..text.size {
+    cut = parse(text[..size]) catch _ { continue }
+    for quantity in Quantity.all {
+      for amount in [Amount.units(100_500), 101, 200, 1500, 2000] {
+        pressure = cut.of_quantity(quantity).pressure_for(amount)
+        expect pressure is none or pressure == whole.of_quantity(quantity).pressure_for(amount)
+      }
+    }
+  }
+}
+
+// What someone might type in a column of notes.
+table Note  | cell: Str       | fault: Fault? {
+  empty     | ""              | none
+  plain     | "checked"       | none
+  quoted    | `"a, 3"" hose"` | none
+  ditto     | `"`             | :runs_on
+  left_open | `"a 3"" hose`   | :runs_on
+  two_lines | "\"a\nb\""      | :runs_on
+  inches    | `3"`            | :stray_quote
+}
+
+type Fault = runs_on | stray_quote
+
+test "whatever its notes are, a table keeps every row or is refused at the first bad one" (
+  notes: List<Note>,
+  has_crlf: Bool,
+  are_notes_first: Bool,
+) {
+  var lines = "{header}{airspeeds}{altitudes}".lines().map(line => "{line}")
+  for i in 2..notes.size { lines.push("altitude,{i * 1000},{96_000 - i * i}") }
+  plain = parse("{lines.join("\n")}\n")
+
+  // Lines go by their position here, so the first note heads the column.
+  var text = ""
+  for i, line in lines {
+    note = (notes.get(i) else :empty).cell
+    text.add(if are_notes_first { "{note},{line}\n" } else { "{line},{note}\n" })
+  }
+
+  if has_crlf { text = text.replace("\n", "\r\n") }
+  first_bad = notes.find_where(note => note.fault is not none)
+  air = parse(text) catch e {
+    at = first_bad else panic("a good table was refused: {e}")
+    expect "{e}".contains("line {at + 1}")
+    if notes[at].fault == :runs_on { expect "{e}".contains("a cell on line {at + 1} runs over") }
+    return
+  }
+
+  expect first_bad is none and air == plain
+}
+
 type Feet = Amount where -2000 <= it <= 60_000
 
 test "an altitude in the standard atmosphere reads back within 0.002 ft" (feet: Feet) {
