@@ -23,11 +23,19 @@ Row is csv.Csv
 pub type Scale { to_pressure: Curve, to_amount: Curve } where to_amount.never_turns()
 pub data AirTable { altitude: Scale, airspeed: Scale }
 
-pub type BadTable = too_few_rows(Quantity) | wrong_trend(Quantity, from: Amount, to: Amount)
+pub type BadTable =
+  | no_last_newline
+  | cell_runs_on(line: Int)
+  | too_few_rows(Quantity)
+  | wrong_trend(Quantity, from: Amount, to: Amount)
 
 BadTable is Shown {
   fn text(self) -> LogLine {
     match self {
+      :no_last_newline => {
+        "its last line has no newline, so check that the file is whole, and then add one"
+      }
+      :cell_runs_on(line) => "a cell on line {line} runs over the line's end, so check its quotes"
       :too_few_rows(quantity) => "it needs at least two rows for {quantity.name}"
       :wrong_trend(quantity, from, to) => {
         "the pressure must {quantity.trend} as {quantity.name} rises, but doesn't from {from} to {to}"
@@ -38,8 +46,24 @@ BadTable is Shown {
 
 // Reads CSV with the columns `quantity`, `value` and `pascals`, whose rows may be in any order.
 pub fn parse(text: Str) -> AirTable {
+  check_lines(text)
   rows = csv.decode<Row>(text, ',')
   AirTable { altitude: scale_of(:altitude, rows), airspeed: scale_of(:airspeed, rows) }
+}
+
+// CSV allows a last line with no newline, which may have been cut short in a number. It also allows
+// a quoted cell to run over several lines, which hides any rows among them.
+fn check_lines(text: Str) {
+  if not text.is_empty() and not text.ends_with("\n") { fail BadTable.no_last_newline }
+  for i, line in text.lines() {
+    if line.count(`"`) % 2 == 0 { continue }
+
+    // A quote with no partner has either opened a cell, or is out of place.
+    _ = csv.rows(line, ',') catch e {
+      if e.kind is :unclosed_quote { fail BadTable.cell_runs_on(line: i + 1) }
+      fail csv.ParseError { line: i + 1, kind: e.kind }
+    }
+  }
 }
 
 pub fn AirTable.of_quantity(self, quantity: Quantity) -> read Scale {

@@ -22,7 +22,7 @@ test "rows may come in any order" {
 }
 
 test "a table that can't be read in both directions is refused" {
-  expect parse("{header}{altitudes}airspeed,0,0") fails BadTable.too_few_rows(:airspeed)
+  expect parse("{header}{altitudes}airspeed,0,0\n") fails BadTable.too_few_rows(:airspeed)
   row = each(
     "altitude,1000,95000",
     "altitude,2000,96000",
@@ -31,11 +31,11 @@ test "a table that can't be read in both directions is refused" {
     "airspeed,200,1600",
     "airspeed,200,1500",
   )
-  expect parse("{header}{altitudes}{airspeeds}{row}") fails BadTable.wrong_trend(_, _, _)
+  expect parse("{header}{altitudes}{airspeeds}{row}\n") fails BadTable.wrong_trend(_, _, _)
 }
 
 test "the widest table doesn't overflow" {
-  air = parse("{header}{airspeeds}altitude,-1000000,1000000\naltitude,1000000,-1000000")
+  air = parse("{header}{airspeeds}altitude,-1000000,1000000\naltitude,1000000,-1000000\n")
   expect air.altitude.pressure_for(999_999.999) == -999_999.999
 }
 

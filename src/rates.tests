@@ -48,7 +48,7 @@ test "the tighter rate sets the share" {
 
 test "the widest table doesn't overflow" {
   rows = "altitude,-1000000,1000000\naltitude,1000000,-1000000\nairspeed,-1000000,-1000000\nairspeed,1000000,1000000"
-  air = air_table.parse("quantity,value,pascals\n{rows}")
+  air = air_table.parse("quantity,value,pascals\n{rows}\n")
   from = Hoses { static: 0, pitot: 1_000_000 }
   to = Hoses { static: 1_000_000, pitot: 0 }
   expect Rates { altitude: 300_000, airspeed: 300_000 }.share(air, from, to)
