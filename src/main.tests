@@ -626,6 +626,25 @@ test "of several leak checks that are asked for at once, one runs" with scenario
   })
 }
 
+test "a refused check doesn't get an earlier test point's report" with scenarios {
+  with_server(() => {
+    send_all(["goto 300 10", "wait 10", "check 1", "wait 10"])
+    earlier = "ok seconds=1 altitude=-0.2ft/min airspeed=0.0kt/min static=0.600Pa/min "
+      + "pitot=0.600Pa/min difference=0.000Pa/min"
+    expect ask("a", "report") == earlier
+    expect ask("a", "altitude 600") == "ok" and ask("a", "check 1").starts_with("error not-stable ")
+    send_all(["wait 10"])
+    expect ask("a", "report").starts_with("error check-refused ") and ask("b", "report") == earlier
+
+    send_all(["leak static 5", "check 2", "wait 10"])
+    expect ask("a", "report")
+      == "ok seconds=2 altitude=-29.9ft/min airspeed=-65.6kt/min static=108.000Pa/min "
+        + "pitot=1.800Pa/min difference=-106.200Pa/min"
+    expect ask("a", "check soon").starts_with("error usage ")
+    expect ask("a", "report").starts_with("error check-refused ")
+  })
+}
+
 const no_trend = "ok altitude=0.0ft/min airspeed=0.0kt/min static=0.000Pa/min pitot=0.000Pa/min difference=0.000Pa/min"
 
 test "a trend shows the last second of a ramp, in the connection's units" with scenarios {
