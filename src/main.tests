@@ -645,6 +645,45 @@ test "a refused check doesn't get an earlier test point's report" with scenarios
   })
 }
 
+// Between them, these get a check accepted, cut short, and refused with each code.
+table CheckStep | line: Str {
+  check         | "check 1"
+  long_check    | "  CHECK 600"
+  no_length     | "Check"
+  bad_length    | "check 0"
+  settle        | "wait 5"
+  climb         | "altitude 10"
+  ground        | "ground"
+  vent          | "vent"
+  mistyped      | "report now"
+  units         | "units ft"
+}
+
+type Technician = ann | bob
+
+test "a report is refused just when its connection's latest check was" (
+  steps: List<(Technician, CheckStep)>,
+) with scenarios {
+  with_server(() => {
+    send_all(["goto 0 0", "check 1", "wait 5"])
+    var refused = Set<Technician>()
+    for (sender, step) in steps {
+      answer = ask(sender.name, step.line)
+      if step is :check | :long_check | :no_length | :bad_length {
+        if answer == "ok" { refused.swap_remove(sender) } else { refused.add(sender) }
+      }
+
+      // A check may end between these, so the report is one of the two that an onlooker gets.
+      for asker in Technician.all {
+        before = ask("a", "report")
+        report = ask(asker.name, "report")
+        expect report.starts_with("error check-refused ") == refused.has(asker)
+        expect refused.has(asker) or report == before or report == ask("a", "report")
+      }
+    }
+  })
+}
+
 const no_trend = "ok altitude=0.0ft/min airspeed=0.0kt/min static=0.000Pa/min pitot=0.000Pa/min difference=0.000Pa/min"
 
 test "a trend shows the last second of a ramp, in the connection's units" with scenarios {

@@ -43,6 +43,16 @@ pub fn handle_connection(edit connection: listener.Connection, air: AirTable) {
       and (every run(_, _, request, _) failed _ { request is not :set_limit(_, _) | :read_limits })
   }
 
+  // A refused `check` is never followed by a report, until one of this connection's has begun.
+  claim before reply.leak_report(_, _, _) {
+    (after command.parse(line) failed _ {
+      not command.begins_with(line, "check") or TestSet.start_leak_check returned _
+    })
+      and (after run(_, _, request, _) failed _ {
+        request is not :start_leak_check(_) or TestSet.start_leak_check returned _
+      })
+  }
+
   var units = Units.new()
   loop {
     connection.mark_idle()  // A shutdown doesn't wait for a connection that is between requests.
