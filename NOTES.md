@@ -20,6 +20,7 @@ None.
 14. No `limit` lets the hoses go anywhere that the bench file forbids.
 15. A `limit` that the hoses, their target or ground pressure is already beyond is refused.
 16. Nothing that a connection sent after a refused `limit` ever runs.
+17. `report` never answers `ok` when my connection's latest `check` was refused.
 
 ## Other rules
 - The vent evens out the hoses at once. The bench's vent window is the step that its owner accepts.
@@ -31,7 +32,7 @@ None.
 - The vent's step counts in `trend` until ten more ticks have run.
 - The instrument's limits hold in a leak check too, which is abandoned before it would break one. That goes for a `limit` too, even one that's set during the check.
 - A limit is stored as a pressure, and shown through the table as a target is. One that the pump couldn't reach is accepted.
-- Each connection has its own units. All else is shared, and nobody signs in.
+- Each connection has its own units, and its own record of a refused `check`, so one that reconnects gets the shared report again. All else is shared, and nobody signs in.
 - A target command closes the vent, even if it asks for ground pressure. `hold` and `ground` leave an open vent open.
 - A leak stays as it was set until the next `leak` for that hose, and a check's outcome stays until the next check begins. A new target, a landing and the vent change neither.
 - A ramp or a leak check carries on when its client disconnects. Nothing is saved, so a restart begins vented, already at rest, and with both rates and both limits at `max`.

@@ -1,4 +1,4 @@
-// Why a well-formed command wasn't carried out. A refused command changes nothing.
+// Why a well-formed command wasn't carried out. A refused command changes nothing in the test set.
 
 pub table Refusal  | explanation: Str {
   off_table        | "the table doesn't reach that altitude or airspeed"
@@ -12,6 +12,7 @@ pub table Refusal  | explanation: Str {
   no_check         | "no leak check has been run"
   check_abandoned  | "the pump took over, since the leak would have harmed the instrument"
   check_canceled   | "the leak check was stopped before its time"
+  check_refused    | "this connection's latest leak check was refused"
   timeout          | "the readings aren't stable yet"
   interrupted      | "another client stopped the test set or changed its target"
 }

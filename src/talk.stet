@@ -35,26 +35,23 @@ pub fn handle_connection(edit connection: listener.Connection, air: AirTable) {
   claim after command.parse(_) returned request { run(request: request) called }
 
   // Nothing that was queued behind an interrupted wait is ever run.
-  claim before run(_, _, _, _) { wait_until_stable never failed Refusal.interrupted }
+  claim before run(_, _, _, _, _) { wait_until_stable never failed Refusal.interrupted }
 
   // Nor is anything that was sent after a refused `limit`, which may have been its only guard.
-  claim before run(_, _, _, _) {
+  claim before run(_, _, _, _, _) {
     (every command.parse(line) failed _ { not command.begins_with(line, "limit") })
-      and (every run(_, _, request, _) failed _ { request is not :set_limit(_, _) | :read_limits })
-  }
-
-  // A refused `check` is never followed by a report, until one of this connection's has begun.
-  claim before reply.leak_report(_, _, _) {
-    (after command.parse(line) failed _ {
-      not command.begins_with(line, "check") or TestSet.start_leak_check returned _
-    })
-      and (after run(_, _, request, _) failed _ {
-        request is not :start_leak_check(_) or TestSet.start_leak_check returned _
+      and (every run(_, _, request, _, _) failed _ {
+        request is not :set_limit(_, _) | :read_limits
       })
   }
 
-  var units = Units.new()
+  // A refused `check` is never followed by a report, until one of this connection's has begun.
+  claim before reply.leak_report(_, _, _) { no_refused_check_stands() }
+
+  var units = Units.new(), was_check_refused = false
   loop {
+    invariant was_check_refused or no_refused_check_stands()
+
     connection.mark_idle()  // A shutdown doesn't wait for a connection that is between requests.
     line = connection.read_line(max_line_size).utf8_lossy()
     if line.is_blank() { continue }
@@ -63,21 +60,40 @@ pub fn handle_connection(edit connection: listener.Connection, air: AirTable) {
       connection.send("{reply.bad_line(problem)}\n")
       if problem is :unknown_command { return }  // The client may speak some other protocol.
       if problem is :bad_arguments(:limit) { break }
+      if problem is :bad_arguments(:check) { was_check_refused = true }
       continue
     }
 
-    answer = run(edit connection, edit units, request, air) catch Refusal(reason) {
+    answer = run(
+      edit connection,
+      edit units,
+      request,
+      air,
+      was_check_refused,
+    ) catch Refusal(reason) {
       connection.send("{reply.refused(reason)}\n")
 
       // What's queued was meant for a test point that wasn't reached, or a limit that wasn't set.
       if reason is :interrupted or request is :set_limit(_, _) { break }
+      if request is :start_leak_check(_) { was_check_refused = true }
       continue
     }
 
+    if request is :start_leak_check(_) { was_check_refused = false }
     connection.send("{answer}\n")
   }
 
   let_replies_arrive(edit connection)
+}
+
+// Whether each `check` that this connection had refused was followed by one that began.
+spec fn no_refused_check_stands() -> Bool {
+  (after command.parse(line) failed _ {
+    not command.begins_with(line, "check") or TestSet.start_leak_check returned _
+  })
+    and (after run(request: request) failed _ {
+      request is not :start_leak_check(_) or TestSet.start_leak_check returned _
+    })
 }
 
 // Input that comes after the close resets the connection, which loses any replies that are still on
@@ -101,6 +117,7 @@ fn run(
   edit units: Units,
   request: Command,
   air: AirTable,
+  was_check_refused: Bool,
 ) -> Text {
   // Changing the units, or looking at anything in them, never changes the test set.
   claim if request is :choose_units(_) | :read_target | :read_hoses | :read_leak_report | :wait(_) {
@@ -186,7 +203,10 @@ fn run(
     :vent => change(:stop, set => set.vent())
     :set_leaks(static, pitot) => change(:other, set => set.set_leaks(static, pitot))
     :start_leak_check(seconds) => change(:other, set => set.start_leak_check(seconds))
-    :read_leak_report => reply.leak_report(live.snapshot().leak_report(), air, units)
+    :read_leak_report => {
+      if was_check_refused { fail Refusal.check_refused }
+      reply.leak_report(live.snapshot().leak_report(), air, units)
+    }
     :choose_units(chosen) => {
       for unit in chosen { units.choose(unit) }
       reply.chosen_units(units)
