@@ -1,5 +1,6 @@
 // These tests run the real main on a simulated network and clock, so a wait takes no time and a
 // race can be repeated.
+import net
 import tasks
 import server/scenarios {
   checkpoint, close, send_sigterm, start, wait, write_bytes, write_bytes_until,
@@ -81,6 +82,20 @@ fn expect_closing_error(connection: Str, lines: Str, code: Str) {
   answers = last_answers(connection, "{lines}\n")
   expect answers.size == 1 and answers[0].starts_with("error {code} ")
 }
+
+// Sends the input on a new connection and closes its sending side, as `nc -N` does. Calls
+// `meanwhile`, and then returns all that arrives before the server closes the connection.
+fn run_script(input: Str, meanwhile: fn() = do_nothing) -> List<Text> {
+  :ok(socket) = Net.connect("127.0.0.1", scenarios.port) else panic("can't connect")
+  socket.add(input)
+  Net.shutdown(socket)
+  meanwhile()
+  var answers = List<u8>()
+  while socket.next() is some(chunk) { answers.extend(chunk) }
+  answers.utf8_lossy().lines().map(line => "{line}")
+}
+
+fn do_nothing() {}
 
 // Freezes the server for a while, and returns a second before it runs again.
 fn stall(time: Duration) {
@@ -1172,6 +1187,39 @@ test "a command behind a wait still runs when its client has closed the connecti
   })
 }
 
+test "a last line with no newline is run if it's `ground`, and else refused" with scenarios {
+  with_server(() => {
+    answers = run_script("altitude 300\nwait 10\nGround")
+    expect answers.size == 3 and answers[0] == "ok" and answers[2] == "ok"
+    expect answers[1].starts_with("ok state=stable altitude=300.0ft ")
+    expect field(ask("b", "target"), "altitude") == "0.0ft"
+
+    refusal = run_script("altitude 30")
+    expect refusal.size == 1 and refusal[0].starts_with("error unfinished-line ")
+    expect field(ask("b", "target"), "altitude") == "0.0ft"
+  })
+}
+
+test "a last `ground` with no newline doesn't run behind an interrupted wait" with scenarios {
+  with_server(() => {
+    answers = run_script("altitude 1000\nwait 60\nground", () => {
+      wait(1s)
+      expect ask("b", "altitude 2000") == "ok"
+    })
+
+    expect answers.size == 2 and answers[0] == "ok" and answers[1].starts_with("error interrupted ")
+    expect field(ask("b", "target"), "altitude") == "2000.0ft"
+  })
+}
+
+test "a last `ground` with no newline doesn't run behind a refused limit" with scenarios {
+  with_server(() => {
+    answers = run_script("altitude 1000\nlimit altitude 500\nground")
+    expect answers.size == 2 and answers[1].starts_with("error static-limit ")
+    expect field(ask("b", "target"), "altitude") == "1000.0ft"
+  })
+}
+
 test "a connection is closed after an hour without a command, but not during a wait"
     with scenarios {
   with_server(() => {
@@ -1281,6 +1329,28 @@ test "a full server turns away any other first command, and silence" with scenar
     "POST / HTTP/1.1\r\n\r\nground\n",
   )
   expect answers_when_full([input]) == "error server-full\n"
+}
+
+test "a full server takes a last `ground` with no newline, and no other line" with scenarios {
+  (input, is_ground) = each(
+    ("ground", true),
+    ("\r\n GROUND \r", true),
+    ("groun", false),
+    ("ground 0", false),
+    ("hold", false),
+    (" ", false),
+    ("read\nground", false),
+  )
+  with_small_server(() => {
+    expect ask("a", "altitude 30000") == "ok"
+    for i in 1..places { occupy("occupant-{i}", :idle) }
+    expect (run_script(input).join("\n"), field(ask("a", "target"), "altitude"))
+      == if is_ground {
+        ("ok\nerror server-full", "0.0ft")
+      } else {
+        ("error server-full", "30000.0ft")
+      }
+  })
 }
 
 test "a restart begins vented, with no report" with scenarios {
