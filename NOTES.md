@@ -21,6 +21,7 @@ None.
 15. A `limit` that the hoses, their target or ground pressure is already beyond is refused.
 16. Nothing that a connection sent after a refused `limit` ever runs.
 17. `report` never answers `ok` when my connection's latest `check` was refused.
+18. A line without its newline never runs, unless it's `ground`.
 
 ## Other rules
 - The vent evens out the hoses at once. The bench's vent window is the step that its owner accepts.
@@ -44,5 +45,5 @@ None.
 - `units` reads all of its words. If one isn't a unit, the command is refused and changes nothing, and of two units of one kind the later wins.
 - Numbers have at most three decimal places. One in other units is rounded to 0.001 ft or kt before the table is read.
 - Pressures and rates in the files go up to 1,000,000, and a rate there is at least 1 Pa/s. A wait or a check lasts a day at most, and a leak is at most 60,000% a minute, which empties a hose in one tick.
-- A connection is closed after an hour without a command, a minute of silence partway through a line, or a line of over 1024 bytes. A shutdown closes a waiting client's connection without an answer.
+- A connection is closed after an hour without a command, a minute of silence partway through a line, or a line of over 1024 bytes, with or without its newline. A line that's left unfinished by silence isn't run or answered, even if it's `ground`. A shutdown closes a waiting client's connection without an answer.
 - A waiting client keeps its place in the server until its wait ends, even if it has closed its connection.

@@ -62,6 +62,8 @@ pub fn parse(line: Str) -> Command {
   with_arguments(verb, words[1..]) else fail BadLine.bad_arguments(verb)
 }
 
+pub fn is_ground(line: Str) -> Bool { line.lower_ascii().words().list() is ["ground"] }
+
 fn with_arguments(verb: Verb, arguments: [Str]) -> Command? {
   match (verb, arguments) {
     (:read, []) => :read_hoses

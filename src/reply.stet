@@ -11,6 +11,9 @@ import ./units { Unit, Units }
 
 pub const ok = "ok"
 
+pub const unfinished_line =
+  "error unfinished-line the last line has no newline, so it may have been cut short"
+
 pub fn bad_line(problem: BadLine) -> Text {
   match problem {
     :unknown_command => "error unknown-command"

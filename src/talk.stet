@@ -34,27 +34,32 @@ pub fn handle_connection(edit connection: listener.Connection, air: AirTable) {
   // Each command that has been read is run as it was read.
   claim after command.parse(_) returned request { run(request: request) called }
 
+  // A line without its newline may have been cut short, so it's only run if it's `ground`.
+  claim before run(_, _, request, _, _) {
+    request is :go_to_ground or last listener.Connection.read_line returned _
+  }
+
   // Nothing that was queued behind an interrupted wait is ever run.
   claim before run(_, _, _, _, _) { wait_until_stable never failed Refusal.interrupted }
 
   // Nor is anything that was sent after a refused `limit`, which may have been its only guard.
-  claim before run(_, _, _, _, _) {
-    (every command.parse(line) failed _ { not command.begins_with(line, "limit") })
-      and (every run(_, _, request, _, _) failed _ {
-        request is not :set_limit(_, _) | :read_limits
-      })
-  }
+  claim before run(_, _, _, _, _) { no_limit_was_refused() }
 
   // A refused `check` is never followed by a report, until one of this connection's has begun.
   claim before reply.leak_report(_, _, _) { no_refused_check_stands() }
 
   var units = Units.new(), was_check_refused = false
   loop {
+    invariant no_limit_was_refused()
     invariant was_check_refused or no_refused_check_stands()
 
     connection.mark_idle()  // A shutdown doesn't wait for a connection that is between requests.
-    line = connection.read_line(max_line_size).utf8_lossy()
+    (line, is_finished) = next_line(edit connection)
     if line.is_blank() { continue }
+    if not is_finished and not command.is_ground(line) {
+      connection.send("{reply.unfinished_line}\n")
+      break
+    }
 
     request = command.parse(line) catch problem {
       connection.send("{reply.bad_line(problem)}\n")
@@ -86,6 +91,11 @@ pub fn handle_connection(edit connection: listener.Connection, air: AirTable) {
   let_replies_arrive(edit connection)
 }
 
+spec fn no_limit_was_refused() -> Bool {
+  (every command.parse(line) failed _ { not command.begins_with(line, "limit") })
+    and (every run(request: request) failed _ { request is not :set_limit(_, _) | :read_limits })
+}
+
 // Whether each `check` that this connection had refused was followed by one that began.
 spec fn no_refused_check_stands() -> Bool {
   (after command.parse(line) failed _ {
@@ -94,6 +104,17 @@ spec fn no_refused_check_stands() -> Bool {
     and (after run(request: request) failed _ {
       request is not :start_leak_check(_) or TestSet.start_leak_check returned _
     })
+}
+
+// Returns the next line, and false if the client closed its sending side before the newline.
+fn next_line(edit connection: listener.Connection) -> (Text, Bool) {
+  line = connection.read_line(max_line_size) catch :closed {
+    rest = connection.read_some(max_line_size + 1)  // This fails too if there's no such line.
+    if rest.size > max_line_size { fail listener.EndReason.too_long }
+    return (rest.utf8_lossy(), false)
+  }
+
+  (line.utf8_lossy(), true)
 }
 
 // Input that comes after the close resets the connection, which loses any replies that are still on
@@ -294,7 +315,8 @@ fn turn_away(socket: net.Conn) {
   _ = Net.write(socket, "error server-full\n")
 }
 
-// Whether the client's first command arrives in time, and is `ground`.
+// Whether the client's first command arrives in time, and is `ground`, which needs no newline if
+// the client then closes its sending side.
 fn asks_for_ground(socket: net.Conn) -> Bool {
   line = tasks.limit_waits(hearing_time, () => first_line(socket)) catch _ { return false }
   request = command.parse(line) catch _ { return false }
@@ -304,7 +326,7 @@ fn asks_for_ground(socket: net.Conn) -> Bool {
 // Skips blank lines, and returns an empty text if the client sent nothing else.
 fn first_line(socket: net.Conn) -> Text {
   var lines = streams.LineReader.new_fail_fast(max_line_size)
-  while socket.next_line(edit lines) {
+  while socket.next_line(edit lines, allow_unfinished_line: true) {
     line = lines.line().utf8_lossy()
     if not line.is_blank() { return line }
   }

@@ -96,6 +96,16 @@ def run_interruptions():
     for start in ["ok\n", "error timeout", f"{stable}100.0ft", "ok\n", f"{stable}0.0ft", "ok\n"]:
         script.expect(start)
 
+    # Without its newline, only `ground` runs.
+    for last_line, answer in [("altitude 30", "error unfinished-line "), ("ground", "ok\n")]:
+        script = Client()
+        script.socket.sendall(f"altitude 100\nwait 0\n{last_line}".encode())
+        script.socket.shutdown(socket.SHUT_WR)
+        for start in ["ok\n", "error timeout", answer]:
+            script.expect(start)
+        assert script.lines.read() == ""
+    Client().ask("target", "ok altitude=0.0ft")
+
     # This leak stalls the ramp. Of the scripts that wait, a third stay, a third close their sending
     # side and a third are killed. One more has queued far more than the sockets hold.
     pilot = Client()
