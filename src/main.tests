@@ -236,6 +236,23 @@ test "a wait ends two seconds after the hoses arrive" with scenarios {
   })
 }
 
+test "a wait may have decimal places, and a check may have zeros there" with scenarios {
+  with_server(() => {
+    expect ask("a", "altitude 300") == "ok"
+    since = checkpoint()
+    expect ask("a", "wait 0.5").starts_with("error timeout ")
+    expect 500 <= checkpoint().at - since.at < 1000
+    expect ask("a", "wait 10.0").starts_with("ok state=stable altitude=300.0ft ")
+    send_all(["check 2.000", "wait 9.999"])
+    expect ask("a", "report")
+      == "ok seconds=2 altitude=-0.2ft/min airspeed=0.0kt/min static=0.600Pa/min "
+        + "pitot=0.600Pa/min difference=0.000Pa/min"
+    for line in ["check 2.5", "wait 0.0001", "wait -0.5", "wait 86400.001"] {
+      expect ask("a", line).starts_with("error usage ")
+    }
+  })
+}
+
 test "several clients wait while another changes the target" with scenarios {
   with_server(() => {
     expect ask("a", "altitude 500\nwait 60") == "ok"
