@@ -253,6 +253,20 @@ test "a wait may have decimal places, and a check may have zeros there" with sce
   })
 }
 
+type Milliseconds = Int where 0 <= it <= 3000
+
+test "a wait times out after just as long as it was given" (timeout: Milliseconds) with scenarios {
+  with_server(() => {
+    expect ask("a", "altitude 30000") == "ok"
+    since = checkpoint()
+    expect ask("a", "wait {timeout / 1000}.{(timeout % 1000).zero_pad(3)}")
+      .starts_with("error timeout ")
+
+    // An answer is waited for until 100 ms after it arrives.
+    expect 0 <= checkpoint().at - since.at - 100 - timeout <= 5
+  })
+}
+
 test "several clients wait while another changes the target" with scenarios {
   with_server(() => {
     expect ask("a", "altitude 500\nwait 60") == "ok"
