@@ -5,7 +5,10 @@ import ./leak_check { Length }
 import ./units { Unit }
 
 // At most a day.
-pub type Seconds = Int where 0 <= it <= 86_400
+pub type Seconds = Amount where 0 <= it <= 86_400
+
+// This can still be written as 10.0.
+type WholeNumber = Decimal(0)
 
 // Per minute.
 pub type TypedRate = Amount where 1 <= it <= 100_000
@@ -83,10 +86,10 @@ fn with_arguments(verb: Verb, arguments: [Str]) -> Command? {
     (:vent, []) => :vent
     (:leak, ["static", size]) => :set_leaks(try read_leak(size), none)
     (:leak, ["pitot", size]) => :set_leaks(none, try read_leak(size))
-    (:check, [seconds]) => :start_leak_check(try Length.of(try seconds.to_int()))
+    (:check, [seconds]) => :start_leak_check(try read_length(seconds))
     (:report, []) => :read_leak_report
     (:units, _) => :choose_units(try read_units(arguments))
-    (:wait, [timeout]) => :wait(try Seconds.of(try timeout.to_int()))
+    (:wait, [timeout]) => :wait(try Seconds.of(try Amount.read(timeout)))
     else => none
   }
 }
@@ -94,6 +97,8 @@ fn with_arguments(verb: Verb, arguments: [Str]) -> Command? {
 fn read_rate(word: Str) -> TypedRate? { TypedRate.of(try Amount.read(word)) }
 
 fn read_leak(word: Str) -> Leak? { Leak.of(try Percent.read(word)) }
+
+fn read_length(word: Str) -> Length? { Length.of((try WholeNumber.read(word)).units) }
 
 fn read_units(labels: [Str]) -> List<Unit>? {
   var chosen = List<Unit>()
@@ -109,12 +114,13 @@ expect parse("Rate Airspeed MAX") == :set_rate(:airspeed, none)
 expect parse("limit altitude 20000.5") == :set_limit(:altitude, 20_000.5)
 expect parse("Limit Airspeed MAX") == :set_limit(:airspeed, none)
 expect parse("wait 86400") == :wait(86_400) and parse("check 86400") == :start_leak_check(86_400)
+expect parse("wait 1.5") == :wait(1.5) and parse("check 10.0") == :start_leak_check(10)
 expect parse("leak pitot 60000") == :set_leaks(none, 60_000)
 expect parse("leak static 0.001") == :set_leaks(0.001, none)
 expect parse(each("check 86401", "vent now", "ground 0", "hold 1")) fails BadLine.bad_arguments(_)
 expect parse("goto 500") fails BadLine.bad_arguments(:goto)
 expect parse("altitude 1.0001") fails BadLine.bad_arguments(_)
-expect parse(each("wait -1", "wait 86401", "wait 1.5", "check 0")) fails BadLine.bad_arguments(_)
+expect parse(each("wait -1", "wait 86401", "check 1.5", "check 0")) fails BadLine.bad_arguments(_)
 
 expect parse(each("leak pitot -1", "leak static 60000.001", "leak 1")) fails BadLine.bad_arguments(
   _

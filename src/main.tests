@@ -258,12 +258,15 @@ type Milliseconds = Int where 0 <= it <= 3000
 test "a wait times out after just as long as it was given" (timeout: Milliseconds) with scenarios {
   with_server(() => {
     expect ask("a", "altitude 30000") == "ok"
+    before_read = checkpoint()
+    send_all(["read"])
     since = checkpoint()
     expect ask("a", "wait {timeout / 1000}.{(timeout % 1000).zero_pad(3)}")
       .starts_with("error timeout ")
 
-    // An answer is waited for until 100 ms after it arrives.
-    expect 0 <= checkpoint().at - since.at - 100 - timeout <= 5
+    // The simulated network delays any answer, by a time that varies by a millisecond or two.
+    round_trip = since.at - before_read.at
+    expect (checkpoint().at - since.at - round_trip - timeout).abs() <= 2
   })
 }
 

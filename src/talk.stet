@@ -233,7 +233,7 @@ fn run(
       reply.chosen_units(units)
     }
     :wait(timeout) => {
-      reply.reading(wait_until_stable(edit connection, Duration.from_seconds(timeout)), air, units)
+      reply.reading(wait_until_stable(edit connection, Duration.from_ms(timeout.units)), air, units)
     }
   }
 }
