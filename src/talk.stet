@@ -126,7 +126,10 @@ fn let_replies_arrive(edit connection: listener.Connection) {
   while owed > 0 and Clock.monotonic() - progress_at < options.write_timeout {
     connection.skip(connection.buffered_size())
     connection.mark_idle()
-    _ = connection.wait_for_more_input_or(never_woken, 50ms, () => false)
+    _ = connection.wait_for_more_input_or(never_woken, 50ms, () => false) catch :full {
+      return  // Otherwise `turn_away` would take it for a newcomer, and run a queued `ground`.
+    }
+
     still_owed = Net.unacked_bytes(connection.socket)
     if still_owed < owed { progress_at = Clock.monotonic() }
     owed = still_owed
