@@ -484,8 +484,13 @@ type Pause = Int where 0 <= it <= 2000  // in milliseconds
 fn intrude(intrusions: [(Pause, Intrusion)], target: Str) -> Bool {
   for (pause, intrusion) in intrusions {
     wait(Duration.from_ms(pause))
-    [reading, before, answer, after] =
-      exchange("other", "read\ntarget\n{intrusion.line}\ntarget\n", 4) else panic("no answers")
+    var answers = exchange("other", "read\ntarget\n{intrusion.line}\ntarget\n", 4)
+    if intrusion.line.starts_with("limit") and answers[2] != "ok" {
+      close("other")  // A refused limit has ended this connection, so a new one goes on.
+      answers.push(ask("other", "target"))
+    }
+
+    [reading, before, answer, after] = answers else panic("not four answers")
 
     // If the target has already moved, the script's wait had better have ended well.
     if field(reading, "state") == "stable" or before != target { return false }
