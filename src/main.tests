@@ -44,8 +44,10 @@ fn exchange(connection: Str, input: Str, count: Int) -> List<Text> {
     so_far.bytes().count(byte => byte == '\n') >= count
   })
 
-  answers.bytes().utf8_lossy().lines().map(line => "{line}")
+  lines_of(answers.bytes())
 }
+
+fn lines_of(bytes: [u8]) -> List<Text> { bytes.utf8_lossy().lines().map(line => "{line}") }
 
 // Returns the value of one `name=value` in a reply.
 fn field(answer: Str, name: Str) -> Text {
@@ -58,29 +60,34 @@ fn number(answer: Str, name: Str) -> F64 {
     else panic("no number for {name} in {answer}")
 }
 
-fn fly_to(altitude_and_airspeed: Str) {
-  expect ask("a", "goto {altitude_and_airspeed}") == "ok"
-  expect ask("a", "wait 600").starts_with("ok state=stable")
-}
-
-// Expects `error interrupted` within a second, and then nothing but the end of the connection.
-fn expect_interrupted(connection: Str) {
-  rest = write_bytes_until(connection, "", 1s, so_far => so_far.is_closed())
-  expect rest.bytes().starts_with("error interrupted ")
-  expect rest.bytes().utf8_lossy().lines().size == 1 and rest.is_closed()
-}
-
 // Sends the input, and returns all that arrives before the server closes the connection.
 fn last_answers(connection: Str, input: Str) -> List<Text> {
   rest = write_bytes_until(connection, input, 1s, so_far => so_far.is_closed())
   expect rest.is_closed()
-  rest.bytes().utf8_lossy().lines().map(line => "{line}")
+  lines_of(rest.bytes())
 }
 
-// Expects the lines to get just one answer, which is that error, and the connection to be closed.
-fn expect_closing_error(connection: Str, lines: Str, code: Str) {
-  answers = last_answers(connection, "{lines}\n")
+// Sends any input, and expects that error within a second, and then the end of the connection.
+fn expect_closing_error(connection: Str, code: Str, input: Str = "") {
+  answers = last_answers(connection, input)
   expect answers.size == 1 and answers[0].starts_with("error {code} ")
+}
+
+// Sends each line in turn, and expects it to be accepted.
+fn send_all(connection: Str, lines: [Str]) {
+  for line in lines { expect ask(connection, line).starts_with("ok") }
+}
+
+// Sets a target, and waits until the readings are stable there.
+fn fly_to(connection: Str, altitude_and_airspeed: Str) {
+  expect ask(connection, "goto {altitude_and_airspeed}") == "ok"
+  expect ask(connection, "wait 600").starts_with("ok state=stable")
+}
+
+// Expects the wait that's under way to end with these readings, within half a second of that time.
+fn expect_stable(connection: Str, readings: Str, since_ms: Int, seconds: F64) {
+  expect exchange(connection, "", 1) == ["ok state=stable {readings}"]
+  expect (F64(checkpoint().at - since_ms) / 1000.0 - seconds).abs() <= 0.5
 }
 
 // Sends the input on a new connection and closes its sending side, as `nc -N` does. Calls
@@ -92,7 +99,7 @@ fn run_script(input: Str, meanwhile: fn() = do_nothing) -> List<Text> {
   meanwhile()
   var answers = List<u8>()
   while socket.next() is some(chunk) { answers.extend(chunk) }
-  answers.utf8_lossy().lines().map(line => "{line}")
+  lines_of(answers)
 }
 
 fn do_nothing() {}
@@ -165,7 +172,7 @@ test "a ramp that's asked for during a stall isn't given the missed ticks" with 
 
 test "a leak check that's asked for during a stall takes its whole time" with scenarios {
   with_server(() => {
-    fly_to("10 0")
+    fly_to("a", "10 0")
     stall(30s)
     expect ask("a", "check 10") == "ok"
     wait(9500ms)
@@ -243,7 +250,7 @@ test "a wait may have decimal places, and a check may have zeros there" with sce
     expect ask("a", "wait 0.5").starts_with("error timeout ")
     expect 500 <= checkpoint().at - since.at < 1000
     expect ask("a", "wait 10.0").starts_with("ok state=stable altitude=300.0ft ")
-    send_all(["check 2.000", "wait 9.999"])
+    send_all("a", ["check 2.000", "wait 9.999"])
     expect ask("a", "report")
       == "ok seconds=2 altitude=-0.2ft/min airspeed=0.0kt/min static=0.600Pa/min "
         + "pitot=0.600Pa/min difference=0.000Pa/min"
@@ -259,7 +266,7 @@ test "a wait times out after just as long as it was given" (timeout: Millisecond
   with_server(() => {
     expect ask("a", "altitude 30000") == "ok"
     before_read = checkpoint()
-    send_all(["read"])
+    send_all("a", ["read"])
     since = checkpoint()
     expect ask("a", "wait {timeout / 1000}.{(timeout % 1000).zero_pad(3)}")
       .starts_with("error timeout ")
@@ -275,7 +282,7 @@ test "several clients wait while another changes the target" with scenarios {
     expect ask("a", "altitude 500\nwait 60") == "ok"
     lines = ["wait 60", "altitude 100", "wait 59"]
     answers = simulate(only: [], () => tasks.map(lines, line => ask(line, line)))
-    expect_interrupted("a")
+    expect_closing_error("a", "interrupted")
 
     // Each of these waits began either before the change or after it.
     for answer in [answers[0], answers[2]] {
@@ -324,8 +331,8 @@ test "`hold` tells every waiting client that it never got there" with scenarios 
     expect ask("a", "goto 5000 100\nwait 600") == "ok"
     expect write_bytes("c", "wait 600\n", 2s).bytes().is_empty()
     expect ask("b", "hold") == "ok"
-    expect_interrupted("a")
-    expect_interrupted("c")
+    expect_closing_error("a", "interrupted")
+    expect_closing_error("c", "interrupted")
     held = ask("b", "wait 60")
     expect held.starts_with("ok state=stable") and number(held, "altitude") < 500.0
   })
@@ -337,7 +344,7 @@ test "`ground` interrupts a wait that was already for the ground" with scenarios
     expect ask("a", "ground\nwait 600\naltitude 30000") == "ok"
     wait(1s)
     expect ask("b", "ground") == "ok"
-    expect_interrupted("a")
+    expect_closing_error("a", "interrupted")
     wait(6s)
     expect field(ask("b", "target"), "altitude") == "0.0ft"
   })
@@ -363,18 +370,18 @@ test "a new target interrupts a wait, even if it's changed back at once" with sc
     expect ask("a", "altitude 1000\nwait 60") == "ok"
     wait(1s)
     expect exchange("b", "altitude 2000\naltitude 1000\n", 2) == ["ok", "ok"]
-    expect_interrupted("a")
+    expect_closing_error("a", "interrupted")
     expect field(ask("b", "target"), "altitude") == "1000.0ft"
   })
 }
 
 test "`ground` interrupts a wait for a leak check, and cancels the check" with scenarios {
   with_server(() => {
-    fly_to("100 0")
+    fly_to("a", "100 0")
     expect ask("a", "check 60\nwait 120\naltitude 5000") == "ok"
     wait(1s)
     expect ask("b", "ground") == "ok"
-    expect_interrupted("a")
+    expect_closing_error("a", "interrupted")
     expect ask("b", "report").starts_with("error check-canceled")
     expect field(ask("b", "target"), "altitude") == "0.0ft"
   })
@@ -413,9 +420,8 @@ test "a client that's slow to read is interrupted, whatever has settled since" w
   with_server(() => {
     wait_without_reading("a")
     expect ask("b", "ground") == "ok" and ask("b", "wait 60").starts_with("ok")
-    rest = write_bytes_until("a", "", 1s, so_far => so_far.is_closed())
-    lines = rest.bytes().utf8_lossy().lines()
-    expect lines.size == unread_count + 1 and rest.is_closed()
+    lines = last_answers("a", "")
+    expect lines.size == unread_count + 1
     expect lines[unread_count].starts_with("error interrupted ")
     expect field(ask("b", "target"), "altitude") == "0.0ft"
   })
@@ -505,13 +511,13 @@ test "whatever another client sends, a script reaches its own target or is stopp
   intrusions: List<(Pause, Intrusion)>,
 ) with scenarios {
   with_server(() => {
-    fly_to(script.rests_at)
+    fly_to("a", script.rests_at)
     queued = "hold\nlimit altitude max\naltitude 30000\n"
     [_, target] =
       exchange("a", "{script.command}\ntarget\nwait 600\n{queued}", 2) else panic("no answers")
     if intrude(intrusions, target) {
       left_at = ask("other", "target")
-      expect_interrupted("a")
+      expect_closing_error("a", "interrupted")
       wait(20s)
       expect ask("other", "target") == left_at and field(left_at, "altitude") != "30000.0ft"
     } else {
@@ -591,7 +597,7 @@ test "mending a leak lets a stalled ramp finish" with scenarios {
 test "a leak check reports the drift per minute, and then regains the target" with scenarios {
   with_server(() => {
     expect ask("a", "leak static 1") == "ok" and ask("a", "leak pitot 0") == "ok"
-    fly_to("10000 250")
+    fly_to("a", "10000 250")
     before = ask("a", "read")
     expect ask("a", "check 30") == "ok"
     wait(29s)
@@ -614,7 +620,7 @@ test "a leak check reports the drift per minute, and then regains the target" wi
 test "a long leak check reports its average rate" with scenarios {
   with_server(() => {
     expect ask("a", "leak static 1") == "ok" and ask("a", "leak pitot 1") == "ok"
-    fly_to("10000 0")
+    fly_to("a", "10000 0")
     expect ask("a", "check 300") == "ok" and ask("a", "wait 320").starts_with("ok")
 
     // The gap of 31643.4 Pa shrinks by 1 - exp(-0.05), or 1543.27 Pa, in the five minutes.
@@ -626,7 +632,7 @@ test "a long leak check reports its average rate" with scenarios {
 test "a report and the leaks outlast new targets, a landing and the vent" with scenarios {
   with_server(() => {
     expect ask("a", "leak static 2") == "ok" and ask("a", "leak pitot 1") == "ok"
-    fly_to("1000 100")
+    fly_to("a", "1000 100")
     expect ask("a", "check 5") == "ok" and ask("a", "wait 10").starts_with("ok")
     report = ask("a", "report")
     expect report.starts_with("ok seconds=5")
@@ -651,7 +657,7 @@ test "a leak check needs stable readings" with scenarios {
 test "a leak check is abandoned before the difference reaches its limit" with scenarios {
   with_server(() => {
     expect ask("a", "leak static 1") == "ok"
-    fly_to("10000 0")
+    fly_to("a", "10000 0")
     expect ask("a", "check 10") == "ok" and ask("a", "wait 20").starts_with("ok")
     expect field(ask("a", "report"), "airspeed") == "off-table"  // The difference was below zero.
 
@@ -663,7 +669,7 @@ test "a leak check is abandoned before the difference reaches its limit" with sc
 
 test "a leak check that's interrupted leaves no report" with scenarios {
   with_server(() => {
-    fly_to("10 0")
+    fly_to("a", "10 0")
     expect ask("a", "check 1") == "ok" and ask("a", "wait 10").starts_with("ok")
     expect ask("a", "check 60") == "ok" and ask("b", each("hold", "ground", "vent")) == "ok"
     expect ask("a", "wait 10").starts_with("ok")
@@ -673,7 +679,7 @@ test "a leak check that's interrupted leaves no report" with scenarios {
 
 test "of several leak checks that are asked for at once, one runs" with scenarios {
   with_server(() => {
-    fly_to("10 0")
+    fly_to("a", "10 0")
     answers = simulate(only: [], () => tasks.map_index(3, i => ask("client-{i}", "check 600")))
     expect answers.count(answer => answer == "ok") == 1
     expect answers.count(answer => answer.starts_with("error checking")) == 2
@@ -682,15 +688,15 @@ test "of several leak checks that are asked for at once, one runs" with scenario
 
 test "a refused check doesn't get an earlier test point's report" with scenarios {
   with_server(() => {
-    send_all(["goto 300 10", "wait 10", "check 1", "wait 10"])
+    send_all("a", ["goto 300 10", "wait 10", "check 1", "wait 10"])
     earlier = "ok seconds=1 altitude=-0.2ft/min airspeed=0.0kt/min static=0.600Pa/min "
       + "pitot=0.600Pa/min difference=0.000Pa/min"
     expect ask("a", "report") == earlier
     expect ask("a", "altitude 600") == "ok" and ask("a", "check 1").starts_with("error not-stable ")
-    send_all(["wait 10"])
+    send_all("a", ["wait 10"])
     expect ask("a", "report").starts_with("error check-refused ") and ask("b", "report") == earlier
 
-    send_all(["leak static 5", "check 2", "wait 10"])
+    send_all("a", ["leak static 5", "check 2", "wait 10"])
     expect ask("a", "report")
       == "ok seconds=2 altitude=-29.9ft/min airspeed=-65.6kt/min static=108.000Pa/min "
         + "pitot=1.800Pa/min difference=-106.200Pa/min"
@@ -719,7 +725,7 @@ test "a report is refused just when its connection's latest check was" (
   steps: List<(Technician, CheckStep)>,
 ) with scenarios {
   with_server(() => {
-    send_all(["goto 0 0", "check 1", "wait 5"])
+    send_all("a", ["goto 0 0", "check 1", "wait 5"])
     var refused = Set<Technician>()
     for (sender, step) in steps {
       answer = ask(sender.name, step.line)
@@ -759,7 +765,7 @@ test "a trend shows the last second of a ramp, in the connection's units" with s
 
 test "a trend shows what the vent did, for a second" with scenarios {
   with_server(() => {
-    fly_to("10 10")
+    fly_to("a", "10 10")
     expect exchange("a", "vent\ntrend\n", 2)[1]
       == "ok altitude=-600.0ft/min airspeed=-600.0kt/min static=2165.040Pa/min "
         + "pitot=1193.040Pa/min difference=-972.000Pa/min"
@@ -771,7 +777,7 @@ test "a trend shows what the vent did, for a second" with scenarios {
 test "a trend shows a leak, and is off the table if either end of its second is" with scenarios {
   with_server(() => {
     expect ask("a", "leak static 60") == "ok"
-    fly_to("300 0")
+    fly_to("a", "300 0")
     expect ask("a", "check 2") == "ok"
     wait(300ms)
     expect field(ask("a", "trend"), "airspeed") == "off-table"
@@ -827,30 +833,19 @@ test "clients that set the two rates at once both get their way" with scenarios 
   })
 }
 
-// Sends each line in turn, and expects it to be accepted.
-fn send_all(lines: [Str]) {
-  for line in lines { expect ask("a", line).starts_with("ok") }
-}
-
-// Expects the wait that's under way to end with these readings, within half a second of that time.
-fn expect_stable(readings: Str, since_ms: Int, seconds: F64) {
-  expect exchange("a", "", 1) == ["ok state=stable {readings}"]
-  expect (F64(checkpoint().at - since_ms) / 1000.0 - seconds).abs() <= 0.5
-}
-
 test "a climb and a descent keep to the altitude rate" with scenarios {
   with_server(() => {
-    send_all(["rate altitude 600"])
+    send_all("a", ["rate altitude 600"])
     since = checkpoint()
-    send_all(["altitude 50"])
+    send_all("a", ["altitude 50"])
     wait(3s)
     expect ask("a", "trend\nwait 10").starts_with("ok altitude=600.1ft/min airspeed=0.0kt/min")
     readings =
       "altitude=50.0ft airspeed=0.0kt static=101144.580Pa pitot=101144.580Pa difference=0.000Pa"
-    expect_stable(readings, since.at, 7.0)
+    expect_stable("a", readings, since.at, 7.0)
     expect ask("a", "trend") == no_trend
 
-    send_all(["altitude 0"])
+    send_all("a", ["altitude 0"])
     wait(3s)
     expect field(ask("a", "trend"), "altitude") == "-600.1ft/min"
   })
@@ -858,34 +853,34 @@ test "a climb and a descent keep to the altitude rate" with scenarios {
 
 test "an airspeed rate is steady in knots, and not in pascals" with scenarios {
   with_server(() => {
-    send_all(["rate airspeed 600"])
+    send_all("a", ["rate airspeed 600"])
     since = checkpoint()
-    send_all(["airspeed 60"])
+    send_all("a", ["airspeed 60"])
     wait(3s)
     expect 28.0 <= number(ask("a", "read"), "airspeed") <= 32.0
     expect field(ask("a", "trend\nwait 10"), "airspeed") == "600.0kt/min"
     readings =
       "altitude=0.0ft airspeed=60.0kt static=101325.000Pa pitot=101909.800Pa difference=584.800Pa"
-    expect_stable(readings, since.at, 8.0)
+    expect_stable("a", readings, since.at, 8.0)
   })
 }
 
 test "the tighter rate sets the pace of both" with scenarios {
   with_server(() => {
-    send_all(["rate altitude 600", "rate airspeed 600"])
+    send_all("a", ["rate altitude 600", "rate airspeed 600"])
     since = checkpoint()
-    send_all(["goto 50 10"])
+    send_all("a", ["goto 50 10"])
     wait(3s)
     expect ask("a", "trend\nwait 10").starts_with("ok altitude=600.1ft/min airspeed=120.0kt/min")
     readings =
       "altitude=50.0ft airspeed=10.0kt static=101144.580Pa pitot=101160.780Pa difference=16.200Pa"
-    expect_stable(readings, since.at, 7.0)
+    expect_stable("a", readings, since.at, 7.0)
   })
 }
 
 test "a rate that the instrument can't take is kept, but isn't reached" with scenarios {
   with_server(() => {
-    send_all(["rate altitude 20000", "altitude 500"])
+    send_all("a", ["rate altitude 20000", "altitude 500"])
     wait(3s)
     expect -24_000.0 <= number(ask("a", "trend"), "static") <= -24_000.0 * 0.97
     expect field(ask("a", "rate"), "altitude") == "20000.0ft/min"
@@ -894,27 +889,27 @@ test "a rate that the instrument can't take is kept, but isn't reached" with sce
 
 test "a new rate applies to a ramp that's under way, and doesn't interrupt a wait" with scenarios {
   with_server(() => {
-    send_all(["rate altitude 60"])
+    send_all("a", ["rate altitude 60"])
     since = checkpoint()
-    send_all(["altitude 300\nwait 10"])
+    send_all("a", ["altitude 300\nwait 10"])
     wait(2s)
     expect ask("b", "rate altitude max") == "ok"
     readings =
       "altitude=300.0ft airspeed=0.0kt static=100242.480Pa pitot=100242.480Pa difference=0.000Pa"
-    expect_stable(readings, since.at, 6.7)
+    expect_stable("a", readings, since.at, 6.7)
   })
 }
 
 test "a rate doesn't restart the settling time, or cancel a leak check" with scenarios {
   with_server(() => {
-    fly_to("10 0")
-    send_all(["rate altitude 1", "wait 0", "check 5", "rate airspeed 1", "wait 10", "report"])
+    fly_to("a", "10 0")
+    send_all("a", ["rate altitude 1", "wait 0", "check 5", "rate airspeed 1", "wait 10", "report"])
   })
 }
 
 test "`ground` ignores a forgotten rate, which is kept for the next target" with scenarios {
   with_server(() => {
-    send_all(["altitude 300", "wait 10", "rate altitude 1", "goto 0 0"])
+    send_all("a", ["altitude 300", "wait 10", "rate altitude 1", "goto 0 0"])
     wait(2s)
     reading = ask("a", "read")
     expect field(reading, "state") == "ramping" and number(reading, "altitude") > 299.0
@@ -928,12 +923,12 @@ test "`ground` ignores a forgotten rate, which is kept for the next target" with
 
 test "a leak may outrun a rate, but regaining the target keeps to it" with scenarios {
   with_server(() => {
-    send_all(["altitude 300", "wait 10", "rate altitude 60", "leak static 60"])
+    send_all("a", ["altitude 300", "wait 10", "rate altitude 60", "leak static 60"])
     since = checkpoint()
-    send_all(["check 1\nwait 10"])
+    send_all("a", ["check 1\nwait 10"])
     readings =
       "altitude=300.0ft airspeed=0.0kt static=100242.480Pa pitot=100242.480Pa difference=0.000Pa"
-    expect_stable(readings, since.at, 6.0)
+    expect_stable("a", readings, since.at, 6.0)
     expect ask("a", "report")
       == "ok seconds=1 altitude=-179.2ft/min airspeed=off-table static=646.560Pa/min "
         + "pitot=0.600Pa/min difference=-645.960Pa/min"
@@ -945,7 +940,7 @@ const no_limits = "ok altitude=max airspeed=max"
 // Expects a new connection to be refused with that code, and to get no further.
 fn expect_refused_limit(line: Str, code: Str) {
   before = ask("a", "target")
-  expect_closing_error("refused", "{line}\ngoto 7 7", code)
+  expect_closing_error("refused", code, input: "{line}\ngoto 7 7\n")
   close("refused")
   expect ask("a", "target") == before
 }
@@ -975,7 +970,7 @@ test "limits are shared, and leave the vent open" with scenarios {
 
 test "an airspeed beyond the limit is refused, and one at it is taken" with scenarios {
   with_server(() => {
-    send_all(["limit airspeed 160"])
+    send_all("a", ["limit airspeed 160"])
     for line in ["airspeed 160.001", "goto 100 400"] {
       expect ask("b", line).starts_with("error difference-limit ")
     }
@@ -990,7 +985,7 @@ test "an airspeed beyond the limit is refused, and one at it is taken" with scen
 
 test "an altitude beyond the limit is refused, until `max` brings back the bench's" with scenarios {
   with_server(() => {
-    send_all(["limit altitude 300"])
+    send_all("a", ["limit altitude 300"])
     expect ask("a", "altitude 301").starts_with("error static-limit ")
     expect ask("a", "altitude 300") == "ok"
     expect ask("a", "wait 10")
@@ -1004,9 +999,9 @@ test "an altitude beyond the limit is refused, until `max` brings back the bench
 
 test "limits are in the connection's units, and outlast units, `ground` and `vent`" with scenarios {
   with_server(() => {
-    send_all(["units m km/h", "limit altitude 3048", "limit airspeed 185.2"])
+    send_all("a", ["units m km/h", "limit altitude 3048", "limit airspeed 185.2"])
     expect ask("a", "limit") == "ok altitude=3048.0m airspeed=185.2km/h"
-    send_all(["ground", "vent", "units ft mph"])
+    send_all("a", ["ground", "vent", "units ft mph"])
     expect ask("b", "limit") == "ok altitude=10000.0ft airspeed=100.0kt"
   })
 }
@@ -1034,12 +1029,12 @@ test "a later limit replaces an earlier one, unless it's refused" with scenarios
 test "a limit doesn't interrupt a wait, or restart the settling time" with scenarios {
   with_server(() => {
     since = checkpoint()
-    send_all(["altitude 300\nwait 10"])
+    send_all("a", ["altitude 300\nwait 10"])
     wait(1s)
     expect ask("b", "limit altitude 5000") == "ok"
     readings =
       "altitude=300.0ft airspeed=0.0kt static=100242.480Pa pitot=100242.480Pa difference=0.000Pa"
-    expect_stable(readings, since.at, 4.8)
+    expect_stable("a", readings, since.at, 4.8)
     expect ask("b", "limit airspeed 160") == "ok" and field(ask("b", "read"), "state") == "stable"
   })
 }
@@ -1048,11 +1043,11 @@ test "a limit is refused while the target, the hoses or the ground is beyond it"
   (line, code) =
     each(("limit altitude 500", "static-limit"), ("limit airspeed 50", "difference-limit"))
   with_server(() => {
-    send_all(["goto 1000 100"])
+    send_all("a", ["goto 1000 100"])
     expect_refused_limit(line, code)
-    send_all(["wait 60", "ground"])
+    send_all("a", ["wait 60", "ground"])
     expect_refused_limit(line, code)
-    send_all(["altitude -1000", "wait 60"])
+    send_all("a", ["altitude -1000", "wait 60"])
     expect_refused_limit("limit altitude -500", "static-limit")
     expect ask("b", "limit") == no_limits and ask("b", line) == "ok"
   })
@@ -1071,7 +1066,7 @@ test "of a limit and a target beyond it that are sent at once, just one is taken
 
 test "a script stops at a mistyped limit" with scenarios {
   with_server(() => {
-    expect_closing_error("a", "limit airspeed 160kt\nairspeed 400", "usage")
+    expect_closing_error("a", "usage", input: "limit airspeed 160kt\nairspeed 400\n")
     expect field(ask("b", "read"), "state") == "vented"
     expect ask("b", "limit airspeed 160") == "ok"
     expect ask("b", "airspeed 400").starts_with("error difference-limit ")
@@ -1083,7 +1078,7 @@ test "a refused limit leaves the target, the limits and another client's wait" w
   with_server(() => {
     expect ask("a", "goto 300 20") == "ok"
     expect write_bytes("c", "wait 10\n", 100ms).bytes().is_empty()
-    expect_closing_error("a", "limit altitude 100\naltitude 5000", "static-limit")
+    expect_closing_error("a", "static-limit", input: "limit altitude 100\naltitude 5000\n")
     arrived = "ok state=stable altitude=300.0ft airspeed=20.0kt static=100242.480Pa "
       + "pitot=100307.380Pa difference=64.900Pa"
     expect exchange("c", "", 1) == [arrived] and ask("c", "limit") == no_limits
@@ -1095,7 +1090,7 @@ test "each connection types and reads in its own units" with scenarios {
     expect ask("a", "units m KM/H hpa") == "ok altitude=m airspeed=km/h pressure=hPa"
     expect ask("a", "units ft furlongs").starts_with("error usage")
     expect ask("b", "units") == "ok altitude=ft airspeed=kt pressure=Pa"
-    fly_to("3048 463")
+    fly_to("a", "3048 463")
     expect ask("a", "read")
       == "ok state=stable altitude=3048.0m airspeed=463.0km/h "
         + "static=696.816hPa pitot=801.798hPa difference=104.982hPa"
@@ -1131,7 +1126,7 @@ test "targets, refusals and reports are in the connection's units too" with scen
   with_server(() => {
     expect ask("a", "units m mph inHg").starts_with("ok")
     expect ask("a", "altitude 9e15").starts_with("error off-table")
-    fly_to("304.8 115.078")
+    fly_to("a", "304.8 115.078")
     expect ask("b", "target").starts_with("ok altitude=1000.0ft airspeed=100.0kt")
     expect ask("a", "target")
       == "ok altitude=304.8m airspeed=115.1mph static=28.856inHg pitot=29.337inHg difference=0.481inHg"
@@ -1160,9 +1155,9 @@ test "changing units never moves a target by a count" with scenarios {
 
 test "changing units never alters a rate" with scenarios {
   with_server(() => {
-    send_all(["rate altitude 123.449", "rate airspeed 12.351"])
+    send_all("a", ["rate altitude 123.449", "rate airspeed 12.351"])
     for label in ["m", "km/h", "inHg", "mph", "hPa", "ft", "kt", "Pa"] {
-      send_all(["units {label}", "rate"])
+      send_all("a", ["units {label}", "rate"])
       expect ask("b", "rate") == "ok altitude=123.4ft/min airspeed=12.4kt/min"
     }
   })
@@ -1170,7 +1165,7 @@ test "changing units never alters a rate" with scenarios {
 
 test "README.md's vertical speed test" with scenarios {
   with_server(() => {
-    send_all(["rate altitude 500", "altitude 250"])
+    send_all("a", ["rate altitude 500", "altitude 250"])
     expect ask("a", "wait 10").starts_with("error timeout")
     expect ask("a", "trend")
       == "ok altitude=500.0ft/min airspeed=0.0kt/min static=-1804.200Pa/min "
@@ -1178,7 +1173,7 @@ test "README.md's vertical speed test" with scenarios {
     expect ask("a", "wait 30")
       == "ok state=stable altitude=250.0ft airspeed=0.0kt static=100422.900Pa "
         + "pitot=100422.900Pa difference=0.000Pa"
-    send_all(["rate altitude 1000", "altitude 0"])
+    send_all("a", ["rate altitude 1000", "altitude 0"])
     expect ask("a", "wait 10").starts_with("error timeout")
     expect ask("a", "trend")
       == "ok altitude=-1000.0ft/min airspeed=0.0kt/min static=3608.400Pa/min "
@@ -1256,7 +1251,7 @@ test "wherever a script is cut, each line is answered, and only `ground` runs un
     var script = "", starts = List<Text>(), altitude = "5.0ft"
     for (line, answer, next_altitude) in script_lines {
       for size in 0..=line.size {
-        send_all(["limit altitude max", "altitude 5"])
+        send_all("a", ["limit altitude max", "altitude 5"])
         answers = run_script(script + line[..size])
         (last, target): (List<Text>, Text) = match line[..size].trim().lower_ascii() {
           "" => ([], altitude)
@@ -1360,7 +1355,7 @@ test "whoever fills the server, a newcomer can bring the hoses to the ground" wi
     ["rate altitude 1", "goto 0 0"],
   )
   with_small_server(() => {
-    fly_to("1000 100")
+    fly_to("a", "1000 100")
     for line in lines { expect ask("a", line) == "ok" }
     for i, occupant in occupants { occupy("occupant-{i}", occupant) }
     wait(30s)
@@ -1373,13 +1368,13 @@ test "whoever fills the server, a newcomer can bring the hoses to the ground" wi
 
 test "a full server's `ground` interrupts every wait, and frees their places" with scenarios {
   with_small_server(() => {
-    fly_to("1000 0")
+    fly_to("a", "1000 0")
     expect ask("a", "ground\nwait 600\naltitude 30000") == "ok"
     occupy("waiting", :waiting)
     occupy("gone", :gone_while_waiting)
     expect ask("newcomer", "ground") == "ok\nerror server-full"
-    expect_interrupted("a")
-    expect_interrupted("waiting")
+    expect_closing_error("a", "interrupted")
+    expect_closing_error("waiting", "interrupted")
     for i in 0..places { occupy("occupant-{i}", :idle) }
     wait(20s)
     expect field(ask("occupant-0", "target"), "altitude") == "0.0ft"
@@ -1450,9 +1445,14 @@ test "a full server takes a last `ground` with no newline, and no other line" wi
 test "a restart begins vented, with no report" with scenarios {
   with_server(() => {
     at_rest = ask("a", "read")
-    fly_to("100 10")
+    fly_to("a", "100 10")
     expect ask("a", "check 1") == "ok" and ask("a", "wait 10").starts_with("ok")
-    send_all(["rate altitude 500", "rate airspeed 60", "limit altitude 5000", "limit airspeed 160"])
+    send_all("a", [
+      "rate altitude 500",
+      "rate airspeed 60",
+      "limit altitude 5000",
+      "limit airspeed 160",
+    ])
     send_sigterm()
     start(arguments)
     expect ask("b", "limit") == no_limits
