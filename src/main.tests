@@ -1,117 +1,53 @@
-// These tests run the real main on a simulated network and clock, so a wait takes no time and a
-// race can be repeated.
-import net
+// Starts the real main on a simulated network and clock, so a wait takes no time and a race can be
+// repeated.
 import tasks
 import server/scenarios {
   checkpoint, close, send_sigterm, start, wait, write_bytes, write_bytes_until,
 }
 import ./examples { bench_file, table_file }
+import ./scenes/client {
+  ask, at_300_ft, exchange, expect_closing_error, expect_stable, field, fly_to, last_answers,
+  no_limits, no_trend, number, on_the_ground, run_script, send_all,
+}
 
 const arguments: List<Text> = [
   "--listen", "127.0.0.1:8090", "--bench", "bench.json", "--table", "table.csv",
 ]
 
-fn with_server(scenario: fn()) { with_program(main, scenario) }
+// Both files are the examples, unless others are given.
+pub fn with_server(bench_text: Str = bench_file, table_text: Str = table_file, scenario: fn()) {
+  with_program(main, bench_text, table_text, scenario)
+}
 
-const places = 3
+pub const places = 3
 
 // This one is full when it has that many clients.
-fn with_small_server(scenario: fn()) { with_program(small_main, scenario) }
+pub fn with_small_server(scenario: fn()) {
+  with_program(small_main, bench_file, table_file, scenario)
+}
 
 fn small_main() -> u8 {
   serve(listener.Options { ..talk.options, max_connections: places }) catch _ { return 1 }
   0
 }
 
-fn with_program(program: concurrent fn() -> u8, scenario: fn(), table_text: Str = table_file) {
+fn with_program(program: concurrent fn() -> u8, bench_text: Str, table_text: Str, scenario: fn()) {
   scenarios.run(
     program,
     settings: arguments.map(word => word[..]),
-    files: [("bench.json", bench_file), ("table.csv", table_text)],
+    files: [("bench.json", bench_text), ("table.csv", table_text)],
     scenario,
   )
 }
 
-// Sends a line on the named connection, which stays open, and returns the line that answers it.
-fn ask(connection: Str, line: Str) -> Text {
-  answer = write_bytes_until(connection, "{line}\n", 1h, so_far => so_far.bytes().ends_with("\n"))
-  answer.bytes().utf8_lossy().trim_end()
-}
-
-// Sends the input all at once, and returns the next `count` lines that arrive.
-fn exchange(connection: Str, input: Str, count: Int) -> List<Text> {
-  answers = write_bytes_until(connection, input, 1h, so_far => {
-    so_far.bytes().count(byte => byte == '\n') >= count
-  })
-
-  lines_of(answers.bytes())
-}
-
-fn lines_of(bytes: [u8]) -> List<Text> { bytes.utf8_lossy().lines().map(line => "{line}") }
-
-// Returns the value of one `name=value` in a reply.
-fn field(answer: Str, name: Str) -> Text {
-  answer.words().filter_map(word => word.strip_prefix("{name}=")).first()
-    else panic("no {name} in {answer}")
-}
-
-fn number(answer: Str, name: Str) -> F64 {
-  field(answer, name).trim_chars(ascii_set_where(c => c.is_letter() or c == '/')).to_float()
-    else panic("no number for {name} in {answer}")
-}
-
-// Sends the input, and returns all that arrives before the server closes the connection.
-fn last_answers(connection: Str, input: Str) -> List<Text> {
-  rest = write_bytes_until(connection, input, 1s, so_far => so_far.is_closed())
-  expect rest.is_closed()
-  lines_of(rest.bytes())
-}
-
-// Sends any input, and expects that error within a second, and then the end of the connection.
-fn expect_closing_error(connection: Str, code: Str, input: Str = "") {
-  answers = last_answers(connection, input)
-  expect answers.size == 1 and answers[0].starts_with("error {code} ")
-}
-
-// Sends each line in turn, and expects it to be accepted.
-fn send_all(connection: Str, lines: [Str]) {
-  for line in lines { expect ask(connection, line).starts_with("ok") }
-}
-
-// Sets a target, and waits until the readings are stable there.
-fn fly_to(connection: Str, altitude_and_airspeed: Str) {
-  expect ask(connection, "goto {altitude_and_airspeed}") == "ok"
-  expect ask(connection, "wait 600").starts_with("ok state=stable")
-}
-
-// Expects the wait that's under way to end with these readings, within half a second of that time.
-fn expect_stable(connection: Str, readings: Str, since_ms: Int, seconds: F64) {
-  expect exchange(connection, "", 1) == ["ok state=stable {readings}"]
-  expect (F64(checkpoint().at - since_ms) / 1000.0 - seconds).abs() <= 0.5
-}
-
-// Sends the input on a new connection and closes its sending side, as `nc -N` does. Calls
-// `meanwhile`, and then returns all that arrives before the server closes the connection.
-fn run_script(input: Str, meanwhile: fn() = do_nothing) -> List<Text> {
-  :ok(socket) = Net.connect("127.0.0.1", scenarios.port) else panic("can't connect")
-  socket.add(input)
-  Net.shutdown(socket)
-  meanwhile()
-  var answers = List<u8>()
-  while socket.next() is some(chunk) { answers.extend(chunk) }
-  lines_of(answers)
-}
-
-fn do_nothing() {}
-
 // Freezes the server for a while, and returns a second before it runs again.
-fn stall(time: Duration) {
+pub fn stall(time: Duration) {
   scenarios.main_host().pause(time)
   wait(time - 1s)
 }
 
 // Returns what the server logs as it refuses to start.
-fn startup_error(bench_text: Str = bench_file, table_text: Str = table_file) -> Text {
+pub fn startup_error(bench_text: Str = bench_file, table_text: Str = table_file) -> Text {
   var logged = ""
   files: List<(Str, [u8])> = [("bench.json", bench_text), ("table.csv", table_text)]
   scenarios.run(main, autostart: false, files: files, () => {
@@ -125,10 +61,7 @@ fn startup_error(bench_text: Str = bench_file, table_text: Str = table_file) -> 
 }
 
 test "the hoses start at ground pressure" with scenarios {
-  with_server(() => {
-    expect ask("a", "read")
-      == "ok state=vented altitude=0.0ft airspeed=0.0kt static=101325.000Pa pitot=101325.000Pa difference=0.000Pa"
-  })
+  with_server(() => { expect ask("a", "read") == "ok state=vented {on_the_ground}" })
 }
 
 test "a ramp takes real time, and ends exactly on its target" with scenarios {
@@ -315,14 +248,13 @@ test "commands that follow a wait are held until it ends" with scenarios {
 
 test "the hoses stay down after `ground`, whatever a killed script had queued" with scenarios {
   with_server(() => {
-    on_the_ground = "ok state=stable altitude=0.0ft airspeed=0.0kt static=101325.000Pa "
-      + "pitot=101325.000Pa difference=0.000Pa"
+    landed = "ok state=stable {on_the_ground}"
     expect ask("a", "altitude 1000\nwait 600\naltitude 30000") == "ok"
     close("a")
     wait(1s)
-    expect ask("b", "ground") == "ok" and ask("b", "wait 60") == on_the_ground
+    expect ask("b", "ground") == "ok" and ask("b", "wait 60") == landed
     wait(3s)
-    expect ask("b", "read") == on_the_ground
+    expect ask("b", "read") == landed
   })
 }
 
@@ -744,8 +676,6 @@ test "a report is refused just when its connection's latest check was" (
   })
 }
 
-const no_trend = "ok altitude=0.0ft/min airspeed=0.0kt/min static=0.000Pa/min pitot=0.000Pa/min difference=0.000Pa/min"
-
 test "a trend shows the last second of a ramp, in the connection's units" with scenarios {
   with_server(() => {
     expect ask("a", "trend") == no_trend and ask("a", "trend 1").starts_with("error usage")
@@ -894,9 +824,7 @@ test "a new rate applies to a ramp that's under way, and doesn't interrupt a wai
     send_all("a", ["altitude 300\nwait 10"])
     wait(2s)
     expect ask("b", "rate altitude max") == "ok"
-    readings =
-      "altitude=300.0ft airspeed=0.0kt static=100242.480Pa pitot=100242.480Pa difference=0.000Pa"
-    expect_stable("a", readings, since.at, 6.7)
+    expect_stable("a", at_300_ft, since.at, 6.7)
   })
 }
 
@@ -926,16 +854,12 @@ test "a leak may outrun a rate, but regaining the target keeps to it" with scena
     send_all("a", ["altitude 300", "wait 10", "rate altitude 60", "leak static 60"])
     since = checkpoint()
     send_all("a", ["check 1\nwait 10"])
-    readings =
-      "altitude=300.0ft airspeed=0.0kt static=100242.480Pa pitot=100242.480Pa difference=0.000Pa"
-    expect_stable("a", readings, since.at, 6.0)
+    expect_stable("a", at_300_ft, since.at, 6.0)
     expect ask("a", "report")
       == "ok seconds=1 altitude=-179.2ft/min airspeed=off-table static=646.560Pa/min "
         + "pitot=0.600Pa/min difference=-645.960Pa/min"
   })
 }
-
-const no_limits = "ok altitude=max airspeed=max"
 
 // Expects a new connection to be refused with that code, and to get no further.
 fn expect_refused_limit(line: Str, code: Str) {
@@ -988,9 +912,7 @@ test "an altitude beyond the limit is refused, until `max` brings back the bench
     send_all("a", ["limit altitude 300"])
     expect ask("a", "altitude 301").starts_with("error static-limit ")
     expect ask("a", "altitude 300") == "ok"
-    expect ask("a", "wait 10")
-      == "ok state=stable altitude=300.0ft airspeed=0.0kt static=100242.480Pa "
-        + "pitot=100242.480Pa difference=0.000Pa"
+    expect ask("a", "wait 10") == "ok state=stable {at_300_ft}"
     expect ask("a", "altitude -500") == "ok"
     expect ask("a", "limit altitude max") == "ok" and ask("a", "altitude 301") == "ok"
     expect ask("a", "altitude 55000").starts_with("error static-limit ")
@@ -1032,9 +954,7 @@ test "a limit doesn't interrupt a wait, or restart the settling time" with scena
     send_all("a", ["altitude 300\nwait 10"])
     wait(1s)
     expect ask("b", "limit altitude 5000") == "ok"
-    readings =
-      "altitude=300.0ft airspeed=0.0kt static=100242.480Pa pitot=100242.480Pa difference=0.000Pa"
-    expect_stable("a", readings, since.at, 4.8)
+    expect_stable("a", at_300_ft, since.at, 4.8)
     expect ask("b", "limit airspeed 160") == "ok" and field(ask("b", "read"), "state") == "stable"
   })
 }
@@ -1489,7 +1409,7 @@ test "a bad table is refused, with the place to look" with scenarios {
 }
 
 fn expect_static_pressure(table_text: Str, altitude: Int, pressure: Str) {
-  with_program(main, table_text: table_text, () => {
+  with_server(table_text: table_text, () => {
     expect ask("a", "altitude {altitude}") == "ok"
       and field(ask("a", "target"), "static") == pressure
   })
