@@ -1,5 +1,5 @@
 // Starts the real main on a simulated network and clock, so a wait takes no time and a race can be
-// repeated.
+// repeated. Starting and stopping are tested here, and each other subject has a file in scenes/.
 import tasks
 import server/scenarios {
   checkpoint, close, send_sigterm, start, wait, write_bytes, write_bytes_until,
@@ -60,28 +60,6 @@ pub fn startup_error(bench_text: Str = bench_file, table_text: Str = table_file)
   logged
 }
 
-test "the hoses start at ground pressure" with scenarios {
-  with_server(() => { expect ask("a", "read") == "ok state=vented {on_the_ground}" })
-}
-
-test "a ramp takes real time, and ends exactly on its target" with scenarios {
-  with_server(() => {
-    arrived = "altitude=10000.0ft airspeed=250.0kt static=69681.600Pa pitot=80179.800Pa "
-      + "difference=10498.200Pa"
-    expect ask("a", "goto 10000 250") == "ok"
-    expect ask("b", "target") == "ok {arrived}"
-
-    // The static pressure has 31643.4 Pa to fall at 400 Pa/s, and the difference keeps step.
-    wait(39s)
-    halfway = ask("b", "read")
-    expect 85_400.0 < number(halfway, "static") < 85_700.0
-    expect 5180.0 < number(halfway, "difference") < 5300.0
-
-    wait(41s)
-    expect ask("b", "read").ends_with(arrived)
-  })
-}
-
 test "the ticks that a stall missed are made up" with scenarios {
   with_server(() => {
     since = checkpoint()
@@ -120,43 +98,6 @@ test "a wait doesn't time out because of a stall" with scenarios {
     expect ask("a", "altitude 1000\nwait 20") == "ok"  // This is stable after 11.1 s.
     stall(30s)
     expect write_bytes("a", "", 2s).bytes().starts_with("ok state=stable altitude=1000.0ft")
-  })
-}
-
-test "a refused target says why, and changes nothing" with scenarios {
-  with_server(() => {
-    expect ask("a", "goto -1000 100") == "ok"
-    before = ask("a", "target")
-    for (line, code) in [
-      ("goto 60000.001 0", "off-table"),
-      ("goto 0 -1", "off-table"),
-      ("altitude 9e15", "off-table"),
-      ("goto 55000 200", "static-limit"),
-      ("altitude -2000", "static-limit"),
-      ("goto 30000 450", "difference-limit"),
-      ("airspeed 400", "pump-range"),
-      ("goto 1000", "usage"),
-      ("altitude high", "usage"),
-    ] {
-      expect ask("a", line).starts_with("error {code} ")
-      expect ask("a", "target") == before
-    }
-  })
-}
-
-test "clients that set altitude and airspeed at once both get their way" with scenarios {
-  with_server(() => {
-    lines = ["altitude 10000", "airspeed 250"]
-    expect simulate(only: [], () => tasks.map(lines, line => ask(line, line))) == ["ok", "ok"]
-    expect ask("a", "target").starts_with("ok altitude=10000.0ft airspeed=250.0kt")
-  })
-}
-
-test "of two targets that the pump can't make together, just one is taken" with scenarios {
-  with_server(() => {
-    lines = ["altitude -1000", "airspeed 400"]
-    answers = simulate(only: [], () => tasks.map(lines, line => ask(line, line))).sorted()
-    expect answers[0].starts_with("error pump-range") and answers[1] == "ok"
   })
 }
 
@@ -455,223 +396,6 @@ test "whatever another client sends, a script reaches its own target or is stopp
     } else {
       expect exchange("a", "", 4)
         == ["ok state=stable {target.trim_prefix("ok ")}", "ok", "ok", "ok"]
-    }
-  })
-}
-
-test "a flight ends with a ramp to the ground, and then the vent" with scenarios {
-  with_server(() => {
-    at_rest = ask("a", "read")
-    expect ask("a", "goto 3000 120") == "ok" and ask("a", "wait 60").starts_with("ok")
-    expect ask("a", "vent").starts_with("error not-near-ground")
-    expect ask("a", "ground") == "ok"
-    expect ask("a", "vent").starts_with("error not-near-ground")
-    expect ask("a", "wait 60").starts_with("ok state=stable altitude=0.0ft airspeed=0.0kt")
-    expect ask("a", "vent") == "ok"
-    expect ask("a", "read") == at_rest
-  })
-}
-
-test "a target closes the vent, even at ground pressure" with scenarios {
-  with_server(() => {
-    expect ask("a", each("goto 0 0", "altitude 0", "airspeed 0")) == "ok"
-    expect field(ask("a", "read"), "state") == "stable"
-
-    // Nothing opens it again but `vent`.
-    expect ask("a", "ground") == "ok" and ask("a", "hold") == "ok"
-    expect field(ask("a", "read"), "state") == "stable"
-  })
-}
-
-test "hold stops a ramp where it is" with scenarios {
-  with_server(() => {
-    expect ask("a", "goto 10000 250") == "ok"
-    wait(10s)
-    expect ask("a", "hold") == "ok"
-    held = field(ask("a", "read"), "static")
-    expect field(ask("a", "wait 3"), "static") == held and held != "101325.000Pa"
-  })
-}
-
-test "a vent that races with a new target leaves the set in one state or the other" with scenarios {
-  with_server(() => {
-    lines = ["altitude 1000", "vent"]
-    answers = simulate(only: [], () => tasks.map(lines, line => ask(line, line)))
-    end = ask("a", "wait 60")
-    expect end.starts_with("ok state=stable altitude=1000.0ft")
-      or (answers[1] == "ok" and end.starts_with("ok state=vented altitude=0.0ft"))
-  })
-}
-
-test "a ramp stalls where a leak matches the pump, and can still come back" with scenarios {
-  with_server(() => {
-    // This leaks a tenth of the gap each second, so the pump's 1200 Pa/s holds a gap of 12,000 Pa.
-    // A tick's drift rounds up to all that the pump has 0.05 Pa before that.
-    expect ask("a", "leak pitot 600") == "ok" and ask("a", "goto 10000 0") == "ok"
-    expect ask("a", "wait 200").starts_with("error timeout")
-    expect ask("a", "read").ends_with("static=89325.050Pa pitot=89325.050Pa difference=0.000Pa")
-    expect ask("a", "leak pitot 601").starts_with("error leak-too-large")
-
-    expect ask("a", "ground") == "ok" and ask("a", "wait 40").starts_with("ok")
-    expect ask("a", "vent") == "ok"
-  })
-}
-
-test "mending a leak lets a stalled ramp finish" with scenarios {
-  with_server(() => {
-    expect ask("a", "leak static 60000") == "ok" and ask("a", "altitude 1000") == "ok"
-    expect ask("a", "wait 30").starts_with("error timeout")
-    expect ask("b", "leak static 0") == "ok"
-    expect ask("a", "wait 30").starts_with("ok state=stable altitude=1000.0ft")
-  })
-}
-
-test "a leak check reports the drift per minute, and then regains the target" with scenarios {
-  with_server(() => {
-    expect ask("a", "leak static 1") == "ok" and ask("a", "leak pitot 0") == "ok"
-    fly_to("a", "10000 250")
-    before = ask("a", "read")
-    expect ask("a", "check 30") == "ok"
-    wait(29s)
-    expect field(ask("a", "read"), "state") == "checking"
-    for line in ["report", "check 5", "altitude 0"] {
-      expect ask("b", line).starts_with("error checking")
-    }
-
-    expect ask("a", "wait 10") == before
-
-    // The gap of 31643.4 Pa shrinks by 1 - exp(-0.005), or 157.82 Pa, in the half minute. On the
-    // table, a foot is 2.7469 Pa there, and a knot is 85.1 Pa.
-    report = ask("a", "report")
-    expect report.starts_with("ok seconds=30 altitude=-114.9ft/min airspeed=-3.7kt/min")
-    expect 315.6 < number(report, "static") < 315.7 and field(report, "pitot") == "0.000Pa/min"
-    expect number(report, "difference") == -number(report, "static")
-  })
-}
-
-test "a long leak check reports its average rate" with scenarios {
-  with_server(() => {
-    expect ask("a", "leak static 1") == "ok" and ask("a", "leak pitot 1") == "ok"
-    fly_to("a", "10000 0")
-    expect ask("a", "check 300") == "ok" and ask("a", "wait 320").starts_with("ok")
-
-    // The gap of 31643.4 Pa shrinks by 1 - exp(-0.05), or 1543.27 Pa, in the five minutes.
-    report = ask("a", "report")
-    expect report.starts_with("ok seconds=300") and 308.6 < number(report, "static") < 308.7
-  })
-}
-
-test "a report and the leaks outlast new targets, a landing and the vent" with scenarios {
-  with_server(() => {
-    expect ask("a", "leak static 2") == "ok" and ask("a", "leak pitot 1") == "ok"
-    fly_to("a", "1000 100")
-    expect ask("a", "check 5") == "ok" and ask("a", "wait 10").starts_with("ok")
-    report = ask("a", "report")
-    expect report.starts_with("ok seconds=5")
-    for line in ["goto 500 50", "hold", "ground", "wait 60", "vent", "goto 1000 100", "wait 60"] {
-      expect ask("a", line).starts_with("ok") and ask("b", "report") == report
-    }
-
-    // The same check gives the same figures, so the leaks are as they were set.
-    expect ask("a", "check 5") == "ok" and ask("a", "wait 10").starts_with("ok")
-    expect ask("a", "report") == report
-  })
-}
-
-test "a leak check needs stable readings" with scenarios {
-  with_server(() => {
-    expect ask("a", "report").starts_with("error no-check")
-    expect ask("a", "check 5").starts_with("error not-stable")
-    expect ask("a", "altitude 1000") == "ok" and ask("a", "check 5").starts_with("error not-stable")
-  })
-}
-
-test "a leak check is abandoned before the difference reaches its limit" with scenarios {
-  with_server(() => {
-    expect ask("a", "leak static 1") == "ok"
-    fly_to("a", "10000 0")
-    expect ask("a", "check 10") == "ok" and ask("a", "wait 20").starts_with("ok")
-    expect field(ask("a", "report"), "airspeed") == "off-table"  // The difference was below zero.
-
-    // At about 5 Pa/s, the difference would pass -200 Pa after 40 s.
-    expect ask("a", "check 600") == "ok" and ask("a", "wait 50").starts_with("ok")
-    expect ask("a", "report").starts_with("error check-abandoned")
-  })
-}
-
-test "a leak check that's interrupted leaves no report" with scenarios {
-  with_server(() => {
-    fly_to("a", "10 0")
-    expect ask("a", "check 1") == "ok" and ask("a", "wait 10").starts_with("ok")
-    expect ask("a", "check 60") == "ok" and ask("b", each("hold", "ground", "vent")) == "ok"
-    expect ask("a", "wait 10").starts_with("ok")
-    expect ask("a", "report").starts_with("error check-canceled")
-  })
-}
-
-test "of several leak checks that are asked for at once, one runs" with scenarios {
-  with_server(() => {
-    fly_to("a", "10 0")
-    answers = simulate(only: [], () => tasks.map_index(3, i => ask("client-{i}", "check 600")))
-    expect answers.count(answer => answer == "ok") == 1
-    expect answers.count(answer => answer.starts_with("error checking")) == 2
-  })
-}
-
-test "a refused check doesn't get an earlier test point's report" with scenarios {
-  with_server(() => {
-    send_all("a", ["goto 300 10", "wait 10", "check 1", "wait 10"])
-    earlier = "ok seconds=1 altitude=-0.2ft/min airspeed=0.0kt/min static=0.600Pa/min "
-      + "pitot=0.600Pa/min difference=0.000Pa/min"
-    expect ask("a", "report") == earlier
-    expect ask("a", "altitude 600") == "ok" and ask("a", "check 1").starts_with("error not-stable ")
-    send_all("a", ["wait 10"])
-    expect ask("a", "report").starts_with("error check-refused ") and ask("b", "report") == earlier
-
-    send_all("a", ["leak static 5", "check 2", "wait 10"])
-    expect ask("a", "report")
-      == "ok seconds=2 altitude=-29.9ft/min airspeed=-65.6kt/min static=108.000Pa/min "
-        + "pitot=1.800Pa/min difference=-106.200Pa/min"
-    expect ask("a", "check soon").starts_with("error usage ")
-    expect ask("a", "report").starts_with("error check-refused ")
-  })
-}
-
-// Between them, these get a check accepted, cut short, and refused with each code.
-table CheckStep | line: Str {
-  check         | "check 1"
-  long_check    | "  CHECK 600"
-  no_length     | "Check"
-  bad_length    | "check 0"
-  settle        | "wait 5"
-  climb         | "altitude 10"
-  ground        | "ground"
-  vent          | "vent"
-  mistyped      | "report now"
-  units         | "units ft"
-}
-
-type Technician = ann | bob
-
-test "a report is refused just when its connection's latest check was" (
-  steps: List<(Technician, CheckStep)>,
-) with scenarios {
-  with_server(() => {
-    send_all("a", ["goto 0 0", "check 1", "wait 5"])
-    var refused = Set<Technician>()
-    for (sender, step) in steps {
-      answer = ask(sender.name, step.line)
-      if step is :check | :long_check | :no_length | :bad_length {
-        if answer == "ok" { refused.swap_remove(sender) } else { refused.add(sender) }
-      }
-
-      // A check may end between these, so the report is one of the two that an onlooker gets.
-      for asker in Technician.all {
-        before = ask("a", "report")
-        report = ask(asker.name, "report")
-        expect report.starts_with("error check-refused ") == refused.has(asker)
-        expect refused.has(asker) or report == before or report == ask("a", "report")
-      }
     }
   })
 }
