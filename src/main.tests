@@ -1,14 +1,10 @@
 // Starts the real main on a simulated network and clock, so a wait takes no time and a race can be
 // repeated. Starting and stopping are tested here, and each other subject has a file in scenes/.
-import tasks
 import server/scenarios {
   checkpoint, close, send_sigterm, start, wait, write_bytes, write_bytes_until,
 }
 import ./examples { bench_file, table_file }
-import ./scenes/client {
-  ask, at_300_ft, exchange, expect_closing_error, expect_stable, field, fly_to, no_limits,
-  run_script, send_all,
-}
+import ./scenes/client { ask, expect_closing_error, field, fly_to, no_limits, run_script, send_all }
 
 const arguments: List<Text> = [
   "--listen", "127.0.0.1:8090", "--bench", "bench.json", "--table", "table.csv",
@@ -52,228 +48,6 @@ pub fn startup_error(bench_text: Str = bench_file, table_text: Str = table_file)
   })
 
   logged
-}
-
-// Expects a new connection to be refused with that code, and to get no further.
-fn expect_refused_limit(line: Str, code: Str) {
-  before = ask("a", "target")
-  expect_closing_error("refused", code, input: "{line}\ngoto 7 7\n")
-  close("refused")
-  expect ask("a", "target") == before
-}
-
-test "limits are shared, and leave the vent open" with scenarios {
-  with_server(() => {
-    expect ask("a", "limit") == no_limits
-    for arguments_after_limit in [
-      "altitude",
-      "5000",
-      "static 5000",
-      "max",
-      "static max",
-      "altitude high",
-      "altitude 1.0001",
-      "altitude 5000 max",
-    ] {
-      expect_refused_limit("limit {arguments_after_limit}", "usage")
-      expect ask("a", "limit") == no_limits
-    }
-
-    expect ask("a", "limit altitude 20000") == "ok" and ask("a", "limit airspeed 160") == "ok"
-    expect ask("b", "limit") == "ok altitude=20000.0ft airspeed=160.0kt"
-    expect field(ask("b", "read"), "state") == "vented"
-  })
-}
-
-test "an airspeed beyond the limit is refused, and one at it is taken" with scenarios {
-  with_server(() => {
-    send_all("a", ["limit airspeed 160"])
-    for line in ["airspeed 160.001", "goto 100 400"] {
-      expect ask("b", line).starts_with("error difference-limit ")
-    }
-
-    expect field(ask("b", "read"), "state") == "vented"
-    expect ask("b", "airspeed 160") == "ok"
-    expect ask("b", "target")
-      == "ok altitude=0.0ft airspeed=160.0kt static=101325.000Pa pitot=105535.800Pa "
-        + "difference=4210.800Pa"
-  })
-}
-
-test "an altitude beyond the limit is refused, until `max` brings back the bench's" with scenarios {
-  with_server(() => {
-    send_all("a", ["limit altitude 300"])
-    expect ask("a", "altitude 301").starts_with("error static-limit ")
-    expect ask("a", "altitude 300") == "ok"
-    expect ask("a", "wait 10") == "ok state=stable {at_300_ft}"
-    expect ask("a", "altitude -500") == "ok"
-    expect ask("a", "limit altitude max") == "ok" and ask("a", "altitude 301") == "ok"
-    expect ask("a", "altitude 55000").starts_with("error static-limit ")
-  })
-}
-
-test "limits are in the connection's units, and outlast units, `ground` and `vent`" with scenarios {
-  with_server(() => {
-    send_all("a", ["units m km/h", "limit altitude 3048", "limit airspeed 185.2"])
-    expect ask("a", "limit") == "ok altitude=3048.0m airspeed=185.2km/h"
-    send_all("a", ["ground", "vent", "units ft mph"])
-    expect ask("b", "limit") == "ok altitude=10000.0ft airspeed=100.0kt"
-  })
-}
-
-test "a later limit replaces an earlier one, unless it's refused" with scenarios {
-  with_server(() => {
-    for knots in [100, 200, 150] {
-      expect ask("a", "limit airspeed {knots}") == "ok"
-      expect field(ask("a", "limit"), "airspeed") == "{knots}.0kt"
-    }
-
-    for (line, code) in [
-      ("limit altitude 60001", "off-table"),
-      ("limit altitude 9e15", "off-table"),
-      ("limit airspeed -1", "off-table"),
-      ("limit altitude 55000", "static-limit"),
-      ("limit airspeed 480", "difference-limit"),
-    ] {
-      expect_refused_limit(line, code)
-      expect ask("a", "limit") == "ok altitude=max airspeed=150.0kt"
-    }
-  })
-}
-
-test "a limit doesn't interrupt a wait, or restart the settling time" with scenarios {
-  with_server(() => {
-    since = checkpoint()
-    send_all("a", ["altitude 300\nwait 10"])
-    wait(1s)
-    expect ask("b", "limit altitude 5000") == "ok"
-    expect_stable("a", at_300_ft, since.at, 4.8)
-    expect ask("b", "limit airspeed 160") == "ok" and field(ask("b", "read"), "state") == "stable"
-  })
-}
-
-test "a limit is refused while the target, the hoses or the ground is beyond it" with scenarios {
-  (line, code) =
-    each(("limit altitude 500", "static-limit"), ("limit airspeed 50", "difference-limit"))
-  with_server(() => {
-    send_all("a", ["goto 1000 100"])
-    expect_refused_limit(line, code)
-    send_all("a", ["wait 60", "ground"])
-    expect_refused_limit(line, code)
-    send_all("a", ["altitude -1000", "wait 60"])
-    expect_refused_limit("limit altitude -500", "static-limit")
-    expect ask("b", "limit") == no_limits and ask("b", line) == "ok"
-  })
-}
-
-test "of a limit and a target beyond it that are sent at once, just one is taken" with scenarios {
-  with_server(() => {
-    lines = ["limit airspeed 160", "airspeed 400"]
-    answers = simulate(only: [], () => tasks.map(lines, line => ask(line, line)))
-    sorted = answers.sorted()
-    expect sorted[0].starts_with("error difference-limit ") and sorted[1] == "ok"
-    expect (field(ask("a", "limit"), "airspeed"), field(ask("a", "target"), "airspeed"))
-      == if answers[0] == "ok" { ("160.0kt", "0.0kt") } else { ("max", "400.0kt") }
-  })
-}
-
-test "a script stops at a mistyped limit" with scenarios {
-  with_server(() => {
-    expect_closing_error("a", "usage", input: "limit airspeed 160kt\nairspeed 400\n")
-    expect field(ask("b", "read"), "state") == "vented"
-    expect ask("b", "limit airspeed 160") == "ok"
-    expect ask("b", "airspeed 400").starts_with("error difference-limit ")
-    expect ask("b", "limit") == "ok altitude=max airspeed=160.0kt"
-  })
-}
-
-test "a refused limit leaves the target, the limits and another client's wait" with scenarios {
-  with_server(() => {
-    expect ask("a", "goto 300 20") == "ok"
-    expect write_bytes("c", "wait 10\n", 100ms).bytes().is_empty()
-    expect_closing_error("a", "static-limit", input: "limit altitude 100\naltitude 5000\n")
-    arrived = "ok state=stable altitude=300.0ft airspeed=20.0kt static=100242.480Pa "
-      + "pitot=100307.380Pa difference=64.900Pa"
-    expect exchange("c", "", 1) == [arrived] and ask("c", "limit") == no_limits
-  })
-}
-
-test "each connection types and reads in its own units" with scenarios {
-  with_server(() => {
-    expect ask("a", "units m KM/H hpa") == "ok altitude=m airspeed=km/h pressure=hPa"
-    expect ask("a", "units ft furlongs").starts_with("error usage")
-    expect ask("b", "units") == "ok altitude=ft airspeed=kt pressure=Pa"
-    fly_to("a", "3048 463")
-    expect ask("a", "read")
-      == "ok state=stable altitude=3048.0m airspeed=463.0km/h "
-        + "static=696.816hPa pitot=801.798hPa difference=104.982hPa"
-    expect ask("b", "read").starts_with("ok state=stable altitude=10000.0ft airspeed=250.0kt")
-
-    // The bench's own static leak is 26 counts a tick here, or 15.6 Pa/min, at 2.7469 Pa a foot.
-    expect ask("a", "check 10") == "ok" and ask("a", "wait 20").starts_with("ok")
-    expect ask("a", "report").starts_with("ok seconds=10 altitude=-1.7m/min")
-    expect ask("b", "report").starts_with("ok seconds=10 altitude=-5.7ft/min")
-  })
-}
-
-test "a fourth word of `units` counts" with scenarios {
-  with_server(() => {
-    expect ask("a", "units m km/h hPa furlongs").starts_with("error usage")
-    expect ask("a", "units") == "ok altitude=ft airspeed=kt pressure=Pa"
-    expect ask("a", "units m km/h hPa inHg") == "ok altitude=m airspeed=km/h pressure=inHg"
-  })
-}
-
-test "every word of `units` counts, up to the last that fits on a line" with scenarios {
-  with_server(() => {
-    for count in 0..=508 {
-      earlier = "units{" m".repeat(count)}"
-      expect ask("a", "{earlier} ft") == "ok altitude=ft airspeed=kt pressure=Pa"
-      expect ask("a", "{earlier} yd").starts_with("error usage")
-      expect ask("a", "units") == "ok altitude=ft airspeed=kt pressure=Pa"
-    }
-  })
-}
-
-test "targets, refusals and reports are in the connection's units too" with scenarios {
-  with_server(() => {
-    expect ask("a", "units m mph inHg").starts_with("ok")
-    expect ask("a", "altitude 9e15").starts_with("error off-table")
-    fly_to("a", "304.8 115.078")
-    expect ask("b", "target").starts_with("ok altitude=1000.0ft airspeed=100.0kt")
-    expect ask("a", "target")
-      == "ok altitude=304.8m airspeed=115.1mph static=28.856inHg pitot=29.337inHg difference=0.481inHg"
-
-    // The pitot hose is 1978.1 Pa below ground, and makes up 1 - exp(-0.1) of that, or 188.2 Pa.
-    expect ask("a", "leak static 0") == "ok" and ask("a", "leak pitot 10") == "ok"
-    expect ask("a", "check 60") == "ok" and ask("a", "wait 70").starts_with("ok")
-    expect ask("a", "report").ends_with("pitot=0.056inHg/min difference=0.056inHg/min")
-  })
-}
-
-test "changing units never moves a target by a count" with scenarios {
-  with_server(() => {
-    expect ask("a", "goto 12345.678 123.456") == "ok"
-    before = ask("a", "target")
-    for label in ["m", "km/h", "inHg", "mph", "hPa", "ft", "kt", "Pa"] {
-      expect ask("a", "units {label}").starts_with("ok") and ask("a", "target").starts_with("ok")
-      expect ask("b", "target") == before
-    }
-
-    // Setting the airspeed alone doesn't take the altitude through the new units either.
-    expect ask("a", "units m").starts_with("ok") and ask("a", "airspeed 100") == "ok"
-    expect field(ask("b", "target"), "static") == field(before, "static")
-  })
-}
-
-test "changing units never alters a rate" with scenarios {
-  with_server(() => {
-    send_all("a", ["rate altitude 123.449", "rate airspeed 12.351"])
-    for label in ["m", "km/h", "inHg", "mph", "hPa", "ft", "kt", "Pa"] {
-      send_all("a", ["units {label}", "rate"])
-      expect ask("b", "rate") == "ok altitude=123.4ft/min airspeed=12.4kt/min"
-    }
-  })
 }
 
 test "case, spaces and blank lines don't matter" with scenarios {
