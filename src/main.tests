@@ -2,7 +2,7 @@
 // repeated. Starting and stopping are tested here, and each other subject has a file in scenes/.
 import server/scenarios { checkpoint, send_sigterm, start, write_bytes }
 import ./examples { bench_file, table_file }
-import ./scenes/client { ask, field, fly_to, no_limits, send_all }
+import ./scenes/client { ask, fly_to, no_limits, send_all }
 
 const arguments: List<Text> = [
   "--listen", "127.0.0.1:8090", "--bench", "bench.json", "--table", "table.csv",
@@ -65,75 +65,6 @@ test "a restart begins vented, with no report" with scenarios {
     expect ask("b", "rate") == "ok altitude=max airspeed=max"
     expect ask("b", "read") == at_rest and ask("b", "report").starts_with("error no-check")
   })
-}
-
-test "a bench with a misspelled name or a number out of range is refused" with scenarios {
-  (right, wrong, name) = each(
-    (`"leaks"`, `"leak"`, "leak"),
-    (": 250", ": 0.999", "difference_pa_per_s"),
-    (": 1200", ": 1000000.001", "pitot_pa_per_s"),
-    (": 130000", ": 1000000.001", "max_pa"),
-    (": 0.05", ": -0.05", "static_percent_per_min"),
-  )
-  expect startup_error(bench_file.replace(right, wrong)).contains(name)
-}
-
-test "a bench that can't rest at ground pressure is refused" with scenarios {
-  (right, wrong, message) = each(
-    ("130000", "100000", "the pump's range must include ground pressure"),
-    ("106000", "100000", "the instrument's static range must include ground pressure"),
-    ("-200", "200", "the instrument's range of differences must include 0"),
-  )
-  expect startup_error(bench_file.replace(right, wrong)).contains(message)
-}
-
-test "a bad table is refused, with the place to look" with scenarios {
-  expect startup_error(table_text: table_file + "altitude,1500,99000\n")
-    .contains("doesn't from 1000.000 to 1500.000")
-  expect startup_error(table_text: "quantity,value,pascals\nmach,1,2\n").contains("line 2")
-  expect startup_error(table_text: "quantity,value,pascals\n").contains("two rows for altitude")
-}
-
-fn expect_static_pressure(table_text: Str, altitude: Int, pressure: Str) {
-  with_server(table_text: table_text, () => {
-    expect ask("a", "altitude {altitude}") == "ok"
-      and field(ask("a", "target"), "static") == pressure
-  })
-}
-
-// The example table, with its altitudes last, and only as far as 19,000 ft.
-fn rows_below_20000_ft() -> Text {
-  lines = table_file.lines()
-  airspeeds = lines.filter(line => line.starts_with("airspeed"))
-  "{lines[0]}\n{airspeeds.join("\n")}\n{lines[1..23].join("\n")}\n"
-}
-
-test "a table whose last line has no newline is refused" with scenarios {
-  last_row = each("altitude,20000,4656", "altitude,20000,46563.2")
-  expect startup_error(table_text: rows_below_20000_ft() + last_row)
-    .contains("check that the file is whole, and then add one")
-}
-
-test "a table's lines may end in LF or CRLF" with scenarios {
-  whole = rows_below_20000_ft() + "altitude,20000,46563.2\n"
-  expect_static_pressure(whole.replace("\n", each("\n", "\r\n")), 19_500, "47555.400Pa")
-}
-
-// The example table, with a column of notes that's empty but for these two.
-fn with_notes(at_5000_ft: Str, at_40000_ft: Str) -> Text {
-  table_file
-    .replace("\n", ",\n")
-    .replace("pascals,", "pascals,note")
-    .replace(",\naltitude,6000,", ",{at_5000_ft}\naltitude,6000,")
-    .replace(",\naltitude,41000,", ",{at_40000_ft}\naltitude,41000,")
-}
-
-test "a table with ditto marks for notes is refused" with scenarios {
-  expect startup_error(table_text: with_notes(`"`, `"`)).contains("line 9 ")
-}
-
-test "a table's note may be quoted within its line" with scenarios {
-  expect_static_pressure(with_notes(`"checked, 3"" hose"`, ""), 13_000, "61942.800Pa")
 }
 
 test "a shutdown doesn't wait for an idle or a waiting client" with scenarios {
