@@ -4,7 +4,7 @@ import server/scenarios { checkpoint, send_sigterm, start, write_bytes }
 import ./examples { bench_file, table_file }
 import ./scenes/client { ask, fly_to, no_limits, send_all }
 
-const arguments: List<Text> = [
+pub const arguments: List<Text> = [
   "--listen", "127.0.0.1:8090", "--bench", "bench.json", "--table", "table.csv",
 ]
 
@@ -29,23 +29,47 @@ fn with_program(program: concurrent fn() -> u8, bench_text: Str, table_text: Str
   scenarios.run(
     program,
     settings: arguments.map(word => word[..]),
-    files: [("bench.json", bench_text), ("table.csv", table_text)],
+    files: files_of(bench_text, table_text),
     scenario,
   )
 }
 
-// Returns what the server logs as it refuses to start.
-pub fn startup_error(bench_text: Str = bench_file, table_text: Str = table_file) -> Text {
+fn files_of(bench_text: Str, table_text: Str) -> List<(Str, [u8])> {
+  [("bench.json", bench_text), ("table.csv", table_text)]
+}
+
+// Expects the server to refuse to start, with exit code 2, and returns what it logs.
+pub fn startup_error(
+  bench_text: Str = bench_file,
+  table_text: Str = table_file,
+  command_line: [Text] = arguments,
+) -> Text {
   var logged = ""
-  files: List<(Str, [u8])> = [("bench.json", bench_text), ("table.csv", table_text)]
-  scenarios.run(main, autostart: false, files: files, () => {
+  scenarios.run(main, autostart: false, files: files_of(bench_text, table_text), () => {
     since = checkpoint()
-    start(arguments)
+    start(command_line)
     expect since.exit_codes() == [2]
     logged = since.log_lines().join("\n")
   })
 
   logged
+}
+
+test "the server doesn't start without both of its files" with scenarios {
+  expect startup_error(command_line: arguments[..4]).contains("--table")
+  for file in ["bench.json", "table.csv"] {
+    expect startup_error(command_line: arguments.map(word => word.replace(file, "missing")))
+      .contains("missing")
+  }
+}
+
+test "the server exits with code 1 if another holds its port" with scenarios {
+  scenarios.run(main, autostart: false, files: files_of(bench_file, table_file), () => {
+    :ok(other) = Net.listen("127.0.0.1", scenarios.port) else panic("can't listen")
+    since = checkpoint()
+    start(arguments)
+    expect since.exit_codes() == [1]
+  })
 }
 
 test "a restart begins vented, with no report" with scenarios {

@@ -2,7 +2,7 @@
 import server/scenarios
 import ../examples { bench_file, table_file }
 import ../main { startup_error, with_server }
-import ./client { ask, field }
+import ./client { ask, field, send_all }
 
 fn expect_static_pressure(table_text: Str, altitude: Int, pressure: Str) {
   with_server(table_text: table_text, () => {
@@ -71,4 +71,19 @@ test "a table with ditto marks for notes is refused" with scenarios {
 
 test "a table's note may be quoted within its line" with scenarios {
   expect_static_pressure(with_notes(`"checked, 3"" hose"`, ""), 13_000, "61942.800Pa")
+}
+
+test "a bench may leave out a leak, and a table's columns may be in any order" with scenarios {
+  bench_text = bench_file.replace(`"static_percent_per_min": 0.05,`, "").replace("0.08", "6")
+  rows = table_file.lines().map(line => line.split(',').list().reversed().join(","))
+  with_server(bench_text, "{rows.join("\n")}\n", () => {
+    send_all("a", ["altitude 300", "wait 10", "check 1", "wait 10"])
+    expect ask("a", "report")
+      == "ok seconds=1 altitude=0.0ft/min airspeed=40.0kt/min static=0.000Pa/min "
+        + "pitot=64.800Pa/min difference=64.800Pa/min"
+    expect ask("a", "goto 19500 95") == "ok"
+    expect ask("a", "target")
+      == "ok altitude=19500.0ft airspeed=95.0kt static=47555.400Pa pitot=49030.100Pa "
+        + "difference=1474.700Pa"
+  })
 }

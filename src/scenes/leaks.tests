@@ -2,7 +2,7 @@
 import tasks
 import server/scenarios { wait }
 import ../main { with_server }
-import ./client { ask, field, fly_to, number, send_all }
+import ./client { ask, field, fly_to, number, on_the_ground, send_all }
 
 test "a ramp stalls where a leak matches the pump, and can still come back" with scenarios {
   with_server(() => {
@@ -84,6 +84,17 @@ test "a leak check needs stable readings" with scenarios {
     expect ask("a", "report").starts_with("error no-check")
     expect ask("a", "check 5").starts_with("error not-stable")
     expect ask("a", "altitude 1000") == "ok" and ask("a", "check 5").starts_with("error not-stable")
+  })
+}
+
+test "vented readings end a wait, but won't do for a leak check" with scenarios {
+  with_server(() => {
+    expect ask("a", "wait 0") == "ok state=vented {on_the_ground}"
+    expect ask("a", "check 5")
+      == "error not-stable a leak check needs stable readings, with the vent shut"
+    expect ask("a", "report")
+      == "error check-refused this connection's latest leak check was refused"
+    expect ask("b", "report") == "error no-check no leak check has been run"
   })
 }
 

@@ -64,6 +64,28 @@ test "an altitude beyond the limit is refused, until `max` brings back the bench
   })
 }
 
+test "a limit that the pump couldn't reach from here is taken" with scenarios {
+  with_server(() => {
+    expect ask("a", "limit airspeed 440") == "ok"
+    expect ask("a", "airspeed 440").starts_with("error pump-range ")
+    expect ask("a", "goto 10000 440") == "ok"
+    expect ask("a", "target")
+      == "ok altitude=10000.0ft airspeed=440.0kt static=69681.600Pa pitot=104690.800Pa "
+        + "difference=35009.200Pa"
+  })
+}
+
+test "a leak check is abandoned at the airspeed limit, and finishes just under it" with scenarios {
+  with_server(() => {
+    send_all("a", ["limit airspeed 20", "goto 600 20", "wait 10", "check 1", "wait 10"])
+    expect ask("a", "report").starts_with("error check-abandoned ")
+    send_all("a", ["airspeed 19", "wait 10", "check 1", "wait 10"])
+    expect ask("a", "report")
+      == "ok seconds=1 altitude=-0.4ft/min airspeed=0.1kt/min static=1.200Pa/min "
+        + "pitot=1.800Pa/min difference=0.600Pa/min"
+  })
+}
+
 test "limits are in the connection's units, and outlast units, `ground` and `vent`" with scenarios {
   with_server(() => {
     send_all("a", ["units m km/h", "limit altitude 3048", "limit airspeed 185.2"])

@@ -1,10 +1,27 @@
 // How lines are read, including those that are too long or have no newline.
 import server/scenarios { wait }
 import ../main { with_server }
-import ./client { ask, field, run_script, send_all }
+import ./client { ask, field, last_answers, run_script, send_all }
 
 test "case, spaces and blank lines don't matter" with scenarios {
   with_server(() => { expect ask("a", "\n \r\n  READ \r") == ask("a", "read") })
+}
+
+test "a usage error says how its command is written" with scenarios {
+  with_server(() => {
+    for (line, usage) in [
+      ("goto 1", "goto ALTITUDE AIRSPEED"),
+      ("rate 5", "rate [altitude|airspeed PER_MINUTE|max]"),
+      ("leak 1", "leak static|pitot PERCENT_PER_MINUTE"),
+      ("units yd", "units [ft|m] [kt|km/h|mph] [Pa|hPa|inHg]"),
+      ("wait", "wait SECONDS"),
+      ("vent x", "vent"),
+    ] {
+      expect ask("a", line) == "error usage {usage}"
+    }
+
+    expect last_answers("a", "limit 5\n") == ["error usage limit [altitude|airspeed N|max]"]
+  })
 }
 
 test "a line of 1024 bytes is taken" with scenarios {

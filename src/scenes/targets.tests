@@ -1,8 +1,9 @@
 // Setting a target, the ramp to it, and the way back to the ground and the vent.
 import tasks
 import server/scenarios { wait }
+import ../examples { bench_file }
 import ../main { with_server }
-import ./client { ask, field, number, on_the_ground }
+import ./client { ask, expect_closing_error, field, number, on_the_ground, send_all }
 
 test "the hoses start at ground pressure" with scenarios {
   with_server(() => { expect ask("a", "read") == "ok state=vented {on_the_ground}" })
@@ -47,6 +48,17 @@ test "a refused target says why, and changes nothing" with scenarios {
   })
 }
 
+test "where a target has several faults, one code wins" with scenarios {
+  with_server(() => {
+    expect ask("a", "goto 55000 501").starts_with("error off-table ")
+    expect ask("a", "goto 55000 480").starts_with("error static-limit ")
+    expect ask("a", "goto -1000 480").starts_with("error difference-limit ")
+    send_all("a", ["altitude 10", "wait 10", "check 60"])
+    expect ask("a", "altitude 70000").starts_with("error off-table ")
+    expect ask("a", "altitude 55000").starts_with("error checking ")
+  })
+}
+
 test "clients that set altitude and airspeed at once both get their way" with scenarios {
   with_server(() => {
     lines = ["altitude 10000", "airspeed 250"]
@@ -83,6 +95,22 @@ test "a flight ends with a ramp to the ground, and then the vent" with scenarios
     expect ask("a", "wait 60").starts_with("ok state=stable altitude=0.0ft airspeed=0.0kt")
     expect ask("a", "vent") == "ok"
     expect ask("a", "read") == at_rest
+  })
+}
+
+test "at a high airfield, the ground is at the bench's pressure and not at 0 ft" with scenarios {
+  with_server(bench_text: bench_file.replace("101325", "84307.3"), () => {
+    expect ask("a", "read")
+      == "ok state=vented altitude=5000.0ft airspeed=0.0kt static=84307.300Pa "
+        + "pitot=84307.300Pa difference=0.000Pa"
+    expect ask("a", "altitude 4900") == "ok"
+    expect ask("a", "wait 10")
+      == "ok state=stable altitude=4900.0ft airspeed=0.0kt static=84627.620Pa "
+        + "pitot=84627.620Pa difference=0.000Pa"
+    expect_closing_error("b", "static-limit", input: "limit altitude 4950\n")
+    expect ask("a", "vent").starts_with("error not-near-ground ")
+    expect ask("a", "ground") == "ok" and field(ask("a", "wait 10"), "altitude") == "5000.0ft"
+    expect ask("a", "vent") == "ok"
   })
 }
 
