@@ -59,12 +59,15 @@ pub spec fn begins_with(line: Str, word: Str) -> Bool {
 }
 
 pub fn parse(line: Str) -> Command {
+  claim is_ground(line) == (succeeds and result is :go_to_ground)
+
   lower = line.lower_ascii()
   words = lower.words().list()
   verb = Verb.from_name(words.first() else "") else fail BadLine.unknown_command
   with_arguments(verb, words[1..]) else fail BadLine.bad_arguments(verb)
 }
 
+// `ground` is taken where no other command is: without its newline, and by a full server.
 pub fn is_ground(line: Str) -> Bool { line.lower_ascii().words().list() is ["ground"] }
 
 fn with_arguments(verb: Verb, arguments: [Str]) -> Command? {

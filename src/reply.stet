@@ -10,6 +10,8 @@ import ./test_set { Limits, TestSet }
 import ./units { Unit, Units }
 
 pub const ok = "ok"
+pub const line_too_long = "error line-too-long"
+pub const server_full = "error server-full"
 
 pub const unfinished_line =
   "error unfinished-line the last line has no newline, so it may have been cut short"

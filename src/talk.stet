@@ -292,7 +292,7 @@ fn rate_for(unit: Unit, typed: TypedRate?) -> PerMinute? {
 pub fn send_goodbye(socket: net.Conn, reason: listener.EndReason) {
   match reason {
     :full => turn_away(socket)
-    :too_long => _ = Net.write(socket, "error line-too-long\n")
+    :too_long => _ = Net.write(socket, "{reply.line_too_long}\n")
     :draining | :idle | :stopped(_) | :closed | :aborted => {}
   }
 }
@@ -315,15 +315,14 @@ fn turn_away(socket: net.Conn) {
     _ = Net.write(socket, "{answer}\n")
   }
 
-  _ = Net.write(socket, "error server-full\n")
+  _ = Net.write(socket, "{reply.server_full}\n")
 }
 
 // Whether the client's first command arrives in time, and is `ground`, which needs no newline if
 // the client then closes its sending side.
 fn asks_for_ground(socket: net.Conn) -> Bool {
   line = tasks.limit_waits(hearing_time, () => first_line(socket)) catch _ { return false }
-  request = command.parse(line) catch _ { return false }
-  request is :go_to_ground
+  command.is_ground(line)
 }
 
 // Skips blank lines, and returns an empty text if the client sent nothing else.
