@@ -1,10 +1,12 @@
-// Handles one connection: it reads each line, runs its command, and sends the reply.
+// Handles one connection: it answers each line in turn, and decides when the connection ends.
 import net
-import streams
 import tasks
 import server/listener
 import ./air_table { AirTable, Amount, Scale }
+import ./closing
 import ./command { Command, TypedRate }
+import ./full_server
+import ./input
 import ./live
 import ./pressure { Difference }
 import ./rates { PerMinute }
@@ -13,21 +15,14 @@ import ./reply
 import ./simulation { ChangeKind, Simulation }
 import ./test_set { TestSet }
 import ./units { Unit, Units }
-
-const max_line_size = 1024
-
-// How long a full server listens to a client that it has no room for. The listener allows 2 s for
-// that and the answer.
-const hearing_time = 1s
-
-const never_woken = tasks.Notify.new()  // for a wait that only input or its timeout ends
+import ./waiting { wait_until_stable }
 
 pub const options: listener.Options = listener.Options {
   idle_timeout: 1h,  // A technician may spend a long time with the instrument between commands.
   read_timeout: 60s,
   shutdown_timeout: 4s,
   files_per_connection: 0,
-  limits: tasks.Limits { cpu: :per_slice(10s), memory: (1 << 20) + 16 * max_line_size },
+  limits: tasks.Limits { cpu: :per_slice(10s), memory: (1 << 20) + 16 * input.max_line_size },
 }
 
 pub fn handle_connection(edit connection: listener.Connection, air: AirTable) {
@@ -54,7 +49,7 @@ pub fn handle_connection(edit connection: listener.Connection, air: AirTable) {
     invariant was_check_refused or no_refused_check_stands()
 
     connection.mark_idle()  // A shutdown doesn't wait for a connection that is between requests.
-    (line, is_finished) = next_line(edit connection)
+    (line, is_finished) = input.next_line(edit connection)
     if line.is_blank() { continue }
     if not is_finished and not command.is_ground(line) {
       connection.send("{reply.unfinished_line}\n")
@@ -88,7 +83,7 @@ pub fn handle_connection(edit connection: listener.Connection, air: AirTable) {
     connection.send("{answer}\n")
   }
 
-  let_replies_arrive(edit connection)
+  closing.let_replies_arrive(edit connection, options.write_timeout)
 }
 
 spec fn no_limit_was_refused() -> Bool {
@@ -104,36 +99,6 @@ spec fn no_refused_check_stands() -> Bool {
     and (after run(request: request) failed _ {
       request is not :start_leak_check(_) or TestSet.start_leak_check returned _
     })
-}
-
-// Returns the next line, and false if the client closed its sending side before the newline.
-fn next_line(edit connection: listener.Connection) -> (Text, Bool) {
-  line = connection.read_line(max_line_size) catch :closed {
-    rest = connection.read_some(max_line_size + 1)  // This fails too if there's no such line.
-    if rest.size > max_line_size { fail listener.EndReason.too_long }
-    return (rest.utf8_lossy(), false)
-  }
-
-  (line.utf8_lossy(), true)
-}
-
-// Input that comes after the close resets the connection, which loses any replies that are still on
-// their way, and the listener only waits a few seconds. So this drops the input until the client's
-// machine has every reply, or has taken none for as long as a write may stall.
-fn let_replies_arrive(edit connection: listener.Connection) {
-  connection.flush()
-  var owed = Net.unacked_bytes(connection.socket), progress_at = Clock.monotonic()
-  while owed > 0 and Clock.monotonic() - progress_at < options.write_timeout {
-    connection.skip(connection.buffered_size())
-    connection.mark_idle()
-    _ = connection.wait_for_more_input_or(never_woken, 50ms, () => false) catch :full {
-      return  // Otherwise `turn_away` would take it for a newcomer, and run a queued `ground`.
-    }
-
-    still_owed = Net.unacked_bytes(connection.socket)
-    if still_owed < owed { progress_at = Clock.monotonic() }
-    owed = still_owed
-  }
 }
 
 fn run(
@@ -246,39 +211,6 @@ fn change(kind: ChangeKind, action: pure fn(edit TestSet) fails Refusal) -> Text
   reply.ok
 }
 
-// Returns the test set as it was when it became stable, unless another client interrupts first.
-fn wait_until_stable(edit connection: listener.Connection, timeout: Duration) -> TestSet {
-  claim if succeeds {
-    result.is_stable() and last live.Wait.progress returned :stable(result)
-  }
-
-  claim if fails Refusal.timeout { last live.Wait.progress returned :under_way }
-  claim if fails Refusal.interrupted { last live.Wait.progress returned :interrupted }
-  claim if fails Refusal(_) { fails Refusal.timeout or fails Refusal.interrupted }
-  claim live.begin_wait.calls.size == 1
-
-  deadline = Clock.monotonic() + timeout
-  wait = live.begin_wait()  // This comes before the flush, which may take long.
-  connection.flush()
-  loop {
-    match wait.progress() {
-      :stable(set) => return set
-      :interrupted => fail Refusal.interrupted
-      :under_way => {}
-    }
-
-    time_left = deadline - Clock.monotonic()
-    if time_left <= 0s { fail Refusal.timeout }
-
-    // A shutdown doesn't interrupt a wait, so each one is short. A client that has closed its
-    // sending side may still want its answer, so that doesn't end the loop.
-    if listener.is_draining() { fail listener.EndReason.draining }
-    _ = connection.wait_for(live.waits_ended, min(time_left, 500ms), () => {
-      wait.progress() is not :under_way
-    })
-  }
-}
-
 fn pressure_for(scale: Scale, unit: Unit, typed: Amount?) -> Difference? {
   amount = unit.to_table_amount(try typed) else fail Refusal.off_table
   scale.pressure_for(amount) else fail Refusal.off_table
@@ -291,47 +223,8 @@ fn rate_for(unit: Unit, typed: TypedRate?) -> PerMinute? {
 // The listener calls this whenever a connection ends, unless handle_connection returned normally.
 pub fn send_goodbye(socket: net.Conn, reason: listener.EndReason) {
   match reason {
-    :full => turn_away(socket)
+    :full => full_server.turn_away(socket)
     :too_long => _ = Net.write(socket, "{reply.line_too_long}\n")
     :draining | :idle | :stopped(_) | :closed | :aborted => {}
   }
-}
-
-// However full the server is, a client can still bring the hoses down.
-fn turn_away(socket: net.Conn) {
-  claim before live.change(_, _) { asks_for_ground returned true }
-  claim before Simulation.change(_, kind, _) { kind is :stop }
-  claim after asks_for_ground(_) returned true { TestSet.go_to_ground called }
-  claim TestSet.aim never called and TestSet.hold never called and TestSet.vent never called
-  claim TestSet.set_leaks never called and TestSet.start_leak_check never called
-  claim TestSet.set_rate never called and TestSet.set_limit never called
-  claim never uses TestSet.new
-
-  if asks_for_ground(socket) {
-    answer = change(:stop, set => set.go_to_ground()) catch Refusal(reason) {
-      reply.refused(reason)
-    }
-
-    _ = Net.write(socket, "{answer}\n")
-  }
-
-  _ = Net.write(socket, "{reply.server_full}\n")
-}
-
-// Whether the client's first command arrives in time, and is `ground`, which needs no newline if
-// the client then closes its sending side.
-fn asks_for_ground(socket: net.Conn) -> Bool {
-  line = tasks.limit_waits(hearing_time, () => first_line(socket)) catch _ { return false }
-  command.is_ground(line)
-}
-
-// Skips blank lines, and returns an empty text if the client sent nothing else.
-fn first_line(socket: net.Conn) -> Text {
-  var lines = streams.LineReader.new_fail_fast(max_line_size)
-  while socket.next_line(edit lines, allow_unfinished_line: true) {
-    line = lines.line().utf8_lossy()
-    if not line.is_blank() { return line }
-  }
-
-  ""
 }
