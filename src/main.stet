@@ -11,6 +11,7 @@ import ./air_table { AirTable }
 import ./bench { Bench }
 import ./full_server
 import ./live { Live }
+import ./session { Session }
 import ./simulation { Simulation }
 import ./talk
 import ./test_set { TestSet }
@@ -33,7 +34,7 @@ claim never uses shared_state.change except [
 ]
 
 claim never uses Simulation.change except [live.change]
-claim never uses live.change except [talk.run, full_server.turn_away]
+claim never uses live.change except [Session.run, full_server.turn_away]
 claim never uses TestSet.tick except [Simulation.advance_to]
 claim never uses Simulation.advance_to except [live.catch_up]
 
