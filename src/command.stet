@@ -53,6 +53,28 @@ pub table Verb | usage: Str {
   wait         | "wait SECONDS"
 }
 
+// Returns the word that this command's line began with.
+pub fn Command.verb(self) -> Verb {
+  match self {
+    :read_hoses => :read
+    :read_target => :target
+    :read_trend => :trend
+    :aim(_, none) => :altitude
+    :aim(none, _) => :airspeed
+    :aim(_, _) => :goto
+    :read_rates | :set_rate(_, _) => :rate
+    :read_limits | :set_limit(_, _) => :limit
+    :hold => :hold
+    :go_to_ground => :ground
+    :vent => :vent
+    :set_leaks(_, _) => :leak
+    :start_leak_check(_) => :check
+    :read_leak_report => :report
+    :choose_units(_) => :units
+    :wait(_) => :wait
+  }
+}
+
 // Whether that's the line's first word, in any case and spacing.
 pub spec fn begins_with(line: Str, word: Str) -> Bool {
   line.lower_ascii().words().list().first() == some(word)
@@ -60,6 +82,7 @@ pub spec fn begins_with(line: Str, word: Str) -> Bool {
 
 pub fn parse(line: Str) -> Command {
   claim is_ground(line) == (succeeds and result is :go_to_ground)
+  claim if succeeds { begins_with(line, result.verb().name) }
 
   lower = line.lower_ascii()
   words = lower.words().list()

@@ -4,7 +4,7 @@ import tasks
 import server/listener
 import ./air_table { AirTable }
 import ./closing
-import ./command
+import ./command { Verb }
 import ./full_server
 import ./input
 import ./refusal { Refusal }
@@ -44,35 +44,57 @@ pub fn handle_connection(edit connection: listener.Connection, air: AirTable) {
     invariant no_limit_was_refused()
     invariant session.was_check_refused or no_refused_check_stands()
 
-    connection.mark_idle()  // A shutdown doesn't wait for a connection that is between requests.
-    (line, is_finished) = input.next_line(edit connection)
-    if line.is_blank() { continue }
-    if not is_finished and not command.is_ground(line) {
-      connection.send("{reply.unfinished_line}\n")
-      break
+    match answer_next_line(edit connection, edit session, air) {
+      :read_on => {}
+      :close_at_once => return
+      :close_once_replies_arrive => {
+        closing.let_replies_arrive(edit connection, options.write_timeout)
+        return
+      }
     }
+  }
+}
 
-    request = command.parse(line) catch problem {
-      connection.send("{reply.bad_line(problem)}\n")
-      if problem is :unknown_command { return }  // The client may speak some other protocol.
-      if problem is :bad_arguments(:limit) { break }
-      if problem is :bad_arguments(:check) { session.note_refused_check() }
-      continue
-    }
+// What a connection does once a line has been answered. Closing at once may lose the last replies,
+// if the client is far behind with its reading and sends more.
+type Next = read_on | close_at_once | close_once_replies_arrive
 
-    answer = session.run(edit connection, request, air) catch Refusal(reason) {
-      connection.send("{reply.refused(reason)}\n")
-
-      // What's queued was meant for a test point that wasn't reached, or a limit that wasn't set.
-      if reason is :interrupted or request is :set_limit(_, _) { break }
-      if request is :start_leak_check(_) { session.note_refused_check() }
-      continue
-    }
-
-    connection.send("{answer}\n")
+fn answer_next_line(
+  edit connection: listener.Connection,
+  edit session: Session,
+  air: AirTable,
+) -> Next {
+  connection.mark_idle()  // A shutdown doesn't wait for a connection that is between requests.
+  (line, is_finished) = input.next_line(edit connection)
+  if line.is_blank() { return :read_on }
+  if not is_finished and not command.is_ground(line) {
+    connection.send("{reply.unfinished_line}\n")
+    return :close_once_replies_arrive
   }
 
-  closing.let_replies_arrive(edit connection, options.write_timeout)
+  request = command.parse(line) catch problem {
+    connection.send("{reply.bad_line(problem)}\n")
+    return match problem {
+      :unknown_command => :close_at_once  // The client may speak some other protocol.
+      :bad_arguments(verb) => after_refusal(edit session, verb, none)
+    }
+  }
+
+  answer = session.run(edit connection, request, air) catch Refusal(reason) {
+    connection.send("{reply.refused(reason)}\n")
+    return after_refusal(edit session, request.verb(), reason)
+  }
+
+  connection.send("{answer}\n")
+  :read_on
+}
+
+// Decides what a refusal does to its connection. There's no reason if the arguments were wrong.
+fn after_refusal(edit session: Session, verb: Verb, reason: Refusal?) -> Next {
+  if verb is :check { session.note_refused_check() }
+
+  // What's queued was meant for a test point that wasn't reached, or a limit that wasn't set.
+  if reason == :interrupted or verb is :limit { :close_once_replies_arrive } else { :read_on }
 }
 
 spec fn no_limit_was_refused() -> Bool {
