@@ -1,7 +1,7 @@
 // The operator's table, which says what pressure stands for each altitude and each airspeed.
 import csv
 import ./curve { Curve, Fraction, Point, lies_between, stays_between }
-import ./pressure { Difference, Pascals }
+import ./pressure { Pascals, SignedPressure }
 
 // An altitude in feet, or an airspeed in knots.
 pub type Amount = Decimal(3)
@@ -16,7 +16,7 @@ pub table Quantity | trend: Str {
 
 Quantity is csv.Csv
 
-data Row { quantity: Quantity, value: TableAmount, pascals: Difference }
+data Row { quantity: Quantity, value: TableAmount, pascals: SignedPressure }
 Row is csv.Csv
 
 // Converts one quantity to a pressure and back.
@@ -99,7 +99,7 @@ fn follows(lower: Row, higher: Row) -> Bool {
 }
 
 // Returns none if the amount is off the table.
-pub fn Scale.pressure_for(self, amount: Amount) -> Difference? {
+pub fn Scale.pressure_for(self, amount: Amount) -> SignedPressure? {
   Pascals.units(try @to_pressure.y_at(amount.units))
 }
 

@@ -5,8 +5,12 @@ pub type Pascals = Decimal(3)
 // An absolute pressure. Ten atmospheres is several times what any air data instrument takes.
 pub type Pressure = Pascals where 0 <= it <= 1_000_000
 
-// One pressure less another.
+// The pitot pressure less the static pressure.
 pub type Difference = Pascals where -1_000_000 <= it <= 1_000_000
+
+// Either of those, as the table gives it: a static pressure for an altitude, or a difference for an
+// airspeed. Nothing has checked it yet, so even a static pressure may be below zero.
+pub type SignedPressure = Pascals where -1_000_000 <= it <= 1_000_000
 
 // The pressures in the two hoses.
 pub data Hoses { static: Pressure, pitot: Pressure }

@@ -4,7 +4,7 @@
 // kept to within two.
 import ./air_table { AirTable, Amount, Scale, amount_is_between }
 import ./curve { Fraction, lies_between }
-import ./pressure { Difference, Hoses }
+import ./pressure { Hoses, SignedPressure }
 import ./ramp { Share, has_used_share, is_on_the_way, is_within_share, whole_way }
 import ./tick
 
@@ -21,14 +21,19 @@ spec fn is_under(rate: PerMinute, start: Fraction, end: Fraction) -> Bool {
 }
 
 // Whether a tick's move is slower than the rate, once its last count is left out for rounding.
-spec fn keeps_to(limit: PerMinute?, scale: Scale, from: Difference, to: Difference) -> Bool {
+spec fn keeps_to(
+  limit: PerMinute?,
+  scale: Scale,
+  from: SignedPressure,
+  to: SignedPressure,
+) -> Bool {
   rate = limit else return true
   short = to.units - (to.units - from.units).sign()
   is_under(rate, scale.exact_amount_at(from.units), scale.exact_amount_at(short))
 }
 
 // Whether a tick's move is at least as fast as the rate.
-spec fn reaches(limit: PerMinute?, scale: Scale, from: Difference, to: Difference) -> Bool {
+spec fn reaches(limit: PerMinute?, scale: Scale, from: SignedPressure, to: SignedPressure) -> Bool {
   rate = limit else return false
   not is_under(rate, scale.exact_amount_at(from.units), scale.exact_amount_at(to.units))
 }
@@ -64,11 +69,11 @@ pub fn Rates.share(self, air: AirTable, from: Hoses, to: Hoses) -> Share {
 
 // Finds the fewest counts that use up a tick's worth of the rate. That's never 0, so no rate can
 // stall a ramp.
-fn share_at(limit: PerMinute?, scale: Scale, from: Difference, to: Difference) -> Share {
+fn share_at(limit: PerMinute?, scale: Scale, from: SignedPressure, to: SignedPressure) -> Share {
   spec way = to.units - from.units
   claim never panics
   claim if limit is none or from == to { result == whole_way } else { result.whole == way.abs() }
-  claim every at: Difference {
+  claim every at: SignedPressure {
     gone = (at.units - from.units).abs()
     if (from <= at <= to or to <= at <= from) and gone * result.whole <= way.abs() * result.part {
       keeps_to(limit, scale, from, at)
@@ -94,7 +99,7 @@ fn share_at(limit: PerMinute?, scale: Scale, from: Difference, to: Difference) -
   }
 
   spec furthest = from.units + left.sign() * too_few
-  prove every at: Difference {
+  prove every at: SignedPressure {
     if (from <= at <= to or to <= at <= from) and (at.units - from.units).abs() <= enough {
       keeps_to(limit, scale, from, at)
     }

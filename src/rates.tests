@@ -3,7 +3,7 @@ import ./examples { example_bench, example_table }
 import ./leak { Leaks }
 import ./pressure { Pascals }
 
-fn counts_at(rate: PerMinute, scale: Scale, from: Difference, to: Difference) -> Int {
+fn counts_at(rate: PerMinute, scale: Scale, from: SignedPressure, to: SignedPressure) -> Int {
   share_at(rate, scale, from, to).part
 }
 

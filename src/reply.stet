@@ -3,7 +3,7 @@ import ./air_table { AirTable, Amount, Scale }
 import ./command { BadLine }
 import ./figures { Figures }
 import ./leak_check { Report }
-import ./pressure { Difference }
+import ./pressure { SignedPressure }
 import ./rates { PerMinute, Rates }
 import ./refusal { Refusal }
 import ./test_set { Limits, TestSet }
@@ -61,7 +61,7 @@ pub fn chosen_limits(limits: Limits, air: AirTable, units: Units) -> Text {
   "ok altitude={altitude} airspeed={airspeed}"
 }
 
-fn top_of_scale(limit: Difference?, scale: Scale, unit: Unit) -> Text {
+fn top_of_scale(limit: SignedPressure?, scale: Scale, unit: Unit) -> Text {
   pressure = limit else return "max"
   unit.show_amount(scale.amount_at(pressure) else panic("a limit comes from the table"))
 }

@@ -3,7 +3,7 @@ import server/listener
 import ./air_table { AirTable, Amount, Scale }
 import ./command { Command, TypedRate }
 import ./live
-import ./pressure { Difference }
+import ./pressure { SignedPressure }
 import ./rates { PerMinute }
 import ./refusal { Refusal }
 import ./reply
@@ -145,7 +145,7 @@ fn change(kind: ChangeKind, action: pure fn(edit TestSet) fails Refusal) -> Text
   reply.ok
 }
 
-fn pressure_for(scale: Scale, unit: Unit, typed: Amount?) -> Difference? {
+fn pressure_for(scale: Scale, unit: Unit, typed: Amount?) -> SignedPressure? {
   amount = unit.to_table_amount(try typed) else fail Refusal.off_table
   scale.pressure_for(amount) else fail Refusal.off_table
 }

@@ -3,7 +3,7 @@ import ./air_table { AirTable, Quantity }
 import ./bench { Bench }
 import ./leak { Leak, Leaks }
 import ./leak_check { Length, Outcome, Progress, Report, drifted, is_too_sudden }
-import ./pressure { Difference, Hoses, Pressure }
+import ./pressure { Difference, Hoses, SignedPressure }
 import ./ramp
 import ./rates { PerMinute, Rates, keeps_to_both, reaches_either }
 import ./refusal { Refusal }
@@ -16,7 +16,7 @@ type Mode = vented | pumping | sealed(Progress)
 
 // The top of the instrument's scale, as clients have given it. A limit that's none is `max`, which
 // leaves the bench file's in force.
-pub data Limits { min_static: Difference? = none, max_difference: Difference? = none }
+pub data Limits { min_static: SignedPressure? = none, max_difference: Difference? = none }
 
 pub type TestSet {
   pub readonly bench: Bench,
@@ -171,7 +171,7 @@ pub fn TestSet.hoses_a_second_ago(self) -> Hoses {
 fn broken_limit(
   bench: Bench,
   limits: Limits,
-  static: Difference,
+  static: SignedPressure,
   difference: Difference,
 ) -> Refusal? {
   proved require is_no_looser(limits, bench)
@@ -197,7 +197,7 @@ fn broken_limit(
 }
 
 // Starts a ramp from wherever the hoses are. A part that's none keeps its present target.
-pub fn TestSet.aim(edit self, new_static: Difference?, new_difference: Difference?) {
+pub fn TestSet.aim(edit self, new_static: SignedPressure?, new_difference: Difference?) {
   spec static_asked = (new_static else (old @target).static).units
   spec difference_asked = (new_difference else (old @target).difference()).units
   claim succeeds
@@ -267,7 +267,7 @@ fn TestSet.steer(edit self, target: Hoses) {
 
 // A limit that's none brings back the bench file's. Any other has to leave room for the hoses, for
 // their target and for the ground, or the instrument would be taken past it.
-pub fn TestSet.set_limit(edit self, quantity: Quantity, limit: Difference?) {
+pub fn TestSet.set_limit(edit self, quantity: Quantity, limit: SignedPressure?) {
   spec asked = Limits {
     min_static: if quantity is :altitude { limit } else { old @limits.min_static },
     max_difference: if quantity is :airspeed { limit } else { old @limits.max_difference },

@@ -1,4 +1,5 @@
 import ./examples { example_bench, example_table }
+import ./pressure { Pressure }
 
 const air: AirTable = example_table()
 
@@ -6,7 +7,7 @@ fn TestSet.settle(edit self) {
   while not @is_stable() { @tick(air) }
 }
 
-fn stable_at(static: Difference, difference: Difference) -> TestSet {
+fn stable_at(static: Pressure, difference: Difference) -> TestSet {
   var set = TestSet.new(example_bench())
   set.aim(static, difference)
   set.settle()
@@ -193,7 +194,7 @@ test "a rate holds from the ground to 35,000 ft and back, against any leak that 
   var set = TestSet.new(example_bench())
   set.set_leaks(static: each(0, 100), pitot: each(0, 80))
   set.set_rate(:altitude, 3500)
-  for static in [Difference(23_842.3), 101_325] {
+  for static in [Pressure(23_842.3), 101_325] {
     set.aim(static, 0)
     expect 5999 <= set.arrive() <= 6000
   }
