@@ -3,7 +3,8 @@ import csv
 import ./curve { Curve, Fraction, Point, lies_between, stays_between }
 import ./pressure { Pascals, SignedPressure }
 
-// An altitude in feet, or an airspeed in knots.
+// An altitude or an airspeed, or a minute's change in one. It's in feet or knots, except in a
+// Command, where it's as the client typed it.
 pub type Amount = Decimal(3)
 
 type TableAmount = Amount where -1_000_000 <= it <= 1_000_000

@@ -1,14 +1,14 @@
 // The commands of the protocol, and how a line is read as one.
 import ./air_table { Amount, Quantity }
 import ./leak { Leak, Percent }
-import ./leak_check { Length }
+import ./leak_check { CheckSeconds }
 import ./units { Unit }
 
-// At most a day.
-pub type Seconds = Amount where 0 <= it <= 86_400
+type Seconds = Decimal(3)
+type WholeSeconds = Decimal(0)  // This can still be written as 10.0.
 
-// This can still be written as 10.0.
-type WholeNumber = Decimal(0)
+// How long a wait may last, which is at most a day.
+type WaitSeconds = Seconds where 0 <= it <= 86_400
 
 // Per minute.
 pub type TypedRate = Amount where 1 <= it <= 100_000
@@ -27,10 +27,10 @@ pub type Command =
   | go_to_ground
   | vent
   | set_leaks(static: Leak?, pitot: Leak?)
-  | start_leak_check(Length)
+  | start_leak_check(CheckSeconds)
   | read_leak_report
   | choose_units(List<Unit>)
-  | wait(timeout: Seconds)
+  | wait(timeout: Duration)
 
 pub type BadLine = unknown_command | bad_arguments(Verb)
 
@@ -112,10 +112,10 @@ fn with_arguments(verb: Verb, arguments: [Str]) -> Command? {
     (:vent, []) => :vent
     (:leak, ["static", size]) => :set_leaks(try read_leak(size), none)
     (:leak, ["pitot", size]) => :set_leaks(none, try read_leak(size))
-    (:check, [seconds]) => :start_leak_check(try read_length(seconds))
+    (:check, [seconds]) => :start_leak_check(try read_check_seconds(seconds))
     (:report, []) => :read_leak_report
     (:units, _) => :choose_units(try read_units(arguments))
-    (:wait, [timeout]) => :wait(try Seconds.of(try Amount.read(timeout)))
+    (:wait, [timeout]) => :wait(try read_timeout(timeout))
     else => none
   }
 }
@@ -124,7 +124,14 @@ fn read_rate(word: Str) -> TypedRate? { TypedRate.of(try Amount.read(word)) }
 
 fn read_leak(word: Str) -> Leak? { Leak.of(try Percent.read(word)) }
 
-fn read_length(word: Str) -> Length? { Length.of((try WholeNumber.read(word)).units) }
+fn read_check_seconds(word: Str) -> CheckSeconds? {
+  CheckSeconds.of((try WholeSeconds.read(word)).units)
+}
+
+fn read_timeout(word: Str) -> Duration? {
+  seconds = try WaitSeconds.of(try Seconds.read(word))
+  Duration.from_ms(seconds.units)  // With three decimal places, the units are milliseconds.
+}
 
 fn read_units(labels: [Str]) -> List<Unit>? {
   var chosen = List<Unit>()
@@ -139,8 +146,8 @@ expect parse("rate airspeed 100000") == :set_rate(:airspeed, 100_000)
 expect parse("Rate Airspeed MAX") == :set_rate(:airspeed, none)
 expect parse("limit altitude 20000.5") == :set_limit(:altitude, 20_000.5)
 expect parse("Limit Airspeed MAX") == :set_limit(:airspeed, none)
-expect parse("wait 86400") == :wait(86_400) and parse("check 86400") == :start_leak_check(86_400)
-expect parse("wait 1.5") == :wait(1.5) and parse("check 10.0") == :start_leak_check(10)
+expect parse("wait 86400") == :wait(24h) and parse("check 86400") == :start_leak_check(86_400)
+expect parse("wait 1.5") == :wait(1.5s) and parse("check 10.0") == :start_leak_check(10)
 expect parse("leak pitot 60000") == :set_leaks(none, 60_000)
 expect parse("leak static 0.001") == :set_leaks(0.001, none)
 expect parse(each("check 86401", "vent now", "ground 0", "hold 1")) fails BadLine.bad_arguments(_)

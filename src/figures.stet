@@ -1,6 +1,6 @@
 // The numbers that a client is shown, in feet, knots and pascals.
 import ./air_table { AirTable, Amount }
-import ./leak_check { Length }
+import ./leak_check { CheckSeconds }
 import ./pressure { Hoses, Pascals }
 
 // An altitude or an airspeed is none if it's off the table.
@@ -40,7 +40,7 @@ spec fn is_amount_rate(rate: Amount?, start: Amount?, end: Amount?, seconds: Int
 }
 
 // Returns how much each figure changes in a minute, if it reaches `end` in that many seconds.
-pub fn Figures.rates_to(self, end: Figures, seconds: Length) -> Figures {
+pub fn Figures.rates_to(self, end: Figures, seconds: CheckSeconds) -> Figures {
   claim is_amount_rate(result.altitude, @altitude, end.altitude, seconds)
   claim is_amount_rate(result.airspeed, @airspeed, end.airspeed, seconds)
   claim is_rate(result.static.units, @static.units, end.static.units, seconds)
@@ -56,10 +56,10 @@ pub fn Figures.rates_to(self, end: Figures, seconds: Length) -> Figures {
   }
 }
 
-fn amount_per_minute(start: Amount?, end: Amount?, seconds: Length) -> Amount? {
+fn amount_per_minute(start: Amount?, end: Amount?, seconds: CheckSeconds) -> Amount? {
   per_minute((try end) - (try start), seconds)
 }
 
-fn per_minute<D: Decimal>(change: D, seconds: Length) -> D {
+fn per_minute<D: Decimal>(change: D, seconds: CheckSeconds) -> D {
   change.mul_div(60, seconds, :half_even) else panic("no figure is that large")
 }

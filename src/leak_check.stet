@@ -5,13 +5,13 @@ import ./pressure { Hoses, Pascals }
 import ./ramp
 import ./tick
 
-// In seconds, and at most a day.
-pub type Length = Int where 1 <= it <= 86_400
+// How long a check lasts, which is at most a day.
+pub type CheckSeconds = Int where 1 <= it <= 86_400
 
 // A check that's under way, and how many ticks the hoses have been sealed for.
-pub data Progress { seconds: Length, ticks: Int } where 0 <= ticks < seconds * tick.per_second
+pub data Progress { seconds: CheckSeconds, ticks: Int } where 0 <= ticks < seconds * tick.per_second
 
-pub data Report { seconds: Length, start: Hoses, end: Hoses }
+pub data Report { seconds: CheckSeconds, start: Hoses, end: Hoses }
 
 // `:abandoned` means that the pump took over to protect the instrument.
 pub type Outcome = finished(Report) | abandoned | canceled

@@ -121,11 +121,7 @@ pub fn Session.run(
       reply.chosen_units(@units)
     }
     :wait(timeout) => {
-      reply.reading(
-        wait_until_stable(edit connection, Duration.from_ms(timeout.units)),
-        air,
-        @units,
-      )
+      reply.reading(wait_until_stable(edit connection, timeout), air, @units)
     }
   }
 }

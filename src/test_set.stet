@@ -2,7 +2,7 @@
 import ./air_table { AirTable, Quantity }
 import ./bench { Bench }
 import ./leak { Leak, Leaks }
-import ./leak_check { Length, Outcome, Progress, Report, drifted, is_too_sudden }
+import ./leak_check { CheckSeconds, Outcome, Progress, Report, drifted, is_too_sudden }
 import ./pressure { Difference, Hoses, SignedPressure }
 import ./ramp
 import ./rates { PerMinute, Rates, keeps_to_both, reaches_either }
@@ -332,7 +332,7 @@ pub fn TestSet.set_leaks(edit self, static: Leak?, pitot: Leak?) {
 }
 
 // Seals the hoses. When the check ends, the pump brings them back to their targets.
-pub fn TestSet.start_leak_check(edit self, seconds: Length) {
+pub fn TestSet.start_leak_check(edit self, seconds: CheckSeconds) {
   claim succeeds == ((old self).is_stable() and old @mode is :pumping)
   claim if succeeds { @mode == :sealed(Progress { seconds, ticks: 0 }) } else { self == old self }
 
