@@ -4,11 +4,11 @@ import json { Json }
 import ./leak { Leaks }
 import ./pressure { Difference, Hoses, Pascals, Pressure }
 
-// Pascals per second.
-pub type Rate = Pascals where 1 <= it <= 1_000_000
+// How fast the pump or the instrument lets a pressure change, in pascals per second.
+pub type BenchRate = Pascals where 1 <= it <= 1_000_000
 
 // The range of pressures that the pump can make, and how fast it can move each hose.
-pub data Pump { min: Pressure, max: Pressure, static_rate: Rate, pitot_rate: Rate }
+pub data Pump { min: Pressure, max: Pressure, static_rate: BenchRate, pitot_rate: BenchRate }
 
 pub Pump is Json {
   min as "min_pa"
@@ -23,8 +23,8 @@ pub data Instrument {
   max_static: Pressure,
   min_difference: Difference,
   max_difference: Difference,
-  static_rate: Rate,
-  difference_rate: Rate,
+  static_rate: BenchRate,
+  difference_rate: BenchRate,
 }
 
 pub Instrument is Json {

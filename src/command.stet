@@ -10,8 +10,8 @@ type WholeSeconds = Decimal(0)  // This can still be written as 10.0.
 // How long a wait may last, which is at most a day.
 type WaitSeconds = Seconds where 0 <= it <= 86_400
 
-// Per minute.
-pub type TypedRate = Amount where 1 <= it <= 100_000
+// A minute's change in the connection's units, before it's converted to feet or knots.
+pub type ClientRateAsTyped = Amount where 1 <= it <= 100_000
 
 // Altitudes, airspeeds, rates and limits are in the connection's units.
 pub type Command =
@@ -20,7 +20,7 @@ pub type Command =
   | read_trend
   | aim(altitude: Amount?, airspeed: Amount?)
   | read_rates
-  | set_rate(Quantity, TypedRate?)
+  | set_rate(Quantity, ClientRateAsTyped?)
   | read_limits
   | set_limit(Quantity, Amount?)
   | hold
@@ -120,7 +120,7 @@ fn with_arguments(verb: Verb, arguments: [Str]) -> Command? {
   }
 }
 
-fn read_rate(word: Str) -> TypedRate? { TypedRate.of(try Amount.read(word)) }
+fn read_rate(word: Str) -> ClientRateAsTyped? { ClientRateAsTyped.of(try Amount.read(word)) }
 
 fn read_leak(word: Str) -> Leak? { Leak.of(try Percent.read(word)) }
 

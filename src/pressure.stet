@@ -8,8 +8,8 @@ pub type Pressure = Pascals where 0 <= it <= 1_000_000
 // The pitot pressure less the static pressure.
 pub type Difference = Pascals where -1_000_000 <= it <= 1_000_000
 
-// Either of those, as the table gives it: a static pressure for an altitude, or a difference for an
-// airspeed. Nothing has checked it yet, so even a static pressure may be below zero.
+// Either of those: the static pressure for an altitude, or the difference for an airspeed. Even a
+// static pressure may be below zero, since a table can give one and the test set has to refuse it.
 pub type SignedPressure = Pascals where -1_000_000 <= it <= 1_000_000
 
 // The pressures in the two hoses.

@@ -3,7 +3,7 @@
 // A ramp is a straight line from where the hoses are to their target, at the pace of whichever
 // limit is tightest. So the difference goes steadily from one allowed value to another, however
 // unlike the pump's two rates are.
-import ./bench { Bench, Rate }
+import ./bench { Bench, BenchRate }
 import ./leak { Leaks, drift, drift_is_gradual }
 import ./pressure { Hoses, Pascals }
 import ./tick
@@ -36,30 +36,41 @@ pub spec fn is_on_the_way(from: Hoses, at: Hoses, to: Hoses) -> Bool {
 }
 
 // Whether a change of this many counts in each tick keeps to the rate.
-spec fn keeps_to(counts: Int, rate: Rate) -> Bool { counts.abs() * tick.per_second <= rate.units }
+spec fn keeps_to_bench_rate(counts: Int, rate: BenchRate) -> Bool {
+  counts.abs() * tick.per_second <= rate.units
+}
 
 // Whether the instrument can take this change in one tick.
 pub spec fn is_gentle(bench: Bench, from: Hoses, to: Hoses) -> Bool {
-  keeps_to(to.static.units - from.static.units, bench.instrument.static_rate)
-    and keeps_to(to.difference().units - from.difference().units, bench.instrument.difference_rate)
+  keeps_to_bench_rate(to.static.units - from.static.units, bench.instrument.static_rate)
+    and keeps_to_bench_rate(
+      to.difference().units - from.difference().units,
+      bench.instrument.difference_rate,
+    )
 }
 
 // Whether the pump can make this change in one tick, along with making up for the leaks.
 pub spec fn is_pumpable(bench: Bench, leaks: Leaks, from: Hoses, to: Hoses) -> Bool {
   static_leaked = from.static.units + drift(leaks.static, from.static, bench.ground)
   pitot_leaked = from.pitot.units + drift(leaks.pitot, from.pitot, bench.ground)
-  keeps_to(to.static.units - static_leaked, bench.pump.static_rate)
-    and keeps_to(to.pitot.units - pitot_leaked, bench.pump.pitot_rate)
+  keeps_to_bench_rate(to.static.units - static_leaked, bench.pump.static_rate)
+    and keeps_to_bench_rate(to.pitot.units - pitot_leaked, bench.pump.pitot_rate)
 }
 
 // Whether the pump could hold these pressures with two counts a tick to spare, for rounding.
 pub spec fn is_within_reach(bench: Bench, leaks: Leaks, hoses: Hoses) -> Bool {
-  keeps_to(drift(leaks.static, hoses.static, bench.ground).abs() + 2, bench.pump.static_rate)
-    and keeps_to(drift(leaks.pitot, hoses.pitot, bench.ground).abs() + 2, bench.pump.pitot_rate)
+  keeps_to_bench_rate(
+    drift(leaks.static, hoses.static, bench.ground).abs() + 2,
+    bench.pump.static_rate,
+  )
+    and keeps_to_bench_rate(
+      drift(leaks.pitot, hoses.pitot, bench.ground).abs() + 2,
+      bench.pump.pitot_rate,
+    )
 }
 
 // Whether a change of this many counts can be spread over so many ticks, and keep to the rate.
-spec fn fits_in(counts: Int, ticks: Int, rate: Rate) -> Bool {
+spec fn fits_in(counts: Int, ticks: Int, rate: BenchRate) -> Bool {
   counts.abs() <= ticks * (rate.units / tick.per_second)
 }
 
@@ -243,12 +254,12 @@ fn part_way(from: Hoses, to: Hoses, share: Share) -> Hoses {
 }
 
 // The most counts that a hose can move toward its target in a tick. Its leak may help or hinder.
-fn pump_pace(rate: Rate, leaked: Int, left: Pascals) -> Int {
+fn pump_pace(rate: BenchRate, leaked: Int, left: Pascals) -> Int {
   per_tick(rate) + left.units.sign() * leaked
 }
 
 // The most counts that a tick may move at this rate.
-fn per_tick(rate: Rate) -> Int { rate.units / tick.per_second }
+fn per_tick(rate: BenchRate) -> Int { rate.units / tick.per_second }
 
 fn ticks_for(counts: Int, counts_per_tick: Int) -> Int {
   max(counts.abs().ceil_div(counts_per_tick), 1)

@@ -39,7 +39,7 @@ test "a ramp takes no longer than its slowest part needs" (from: Hoses, to: Hose
 }
 
 test "each limit sets the pace of a fast bench too" {
-  rate: Rate = each(2500, 40_000, 400_000)
+  rate: BenchRate = each(2500, 40_000, 400_000)
   var bench = example_bench()
   bench.pump.static_rate = 1_000_000
   bench.pump.pitot_rate = 1_000_000
@@ -64,7 +64,7 @@ test "each limit sets the pace of a fast bench too" {
   expect rate * ticks_to_arrive(bench, ground, to) == 800_000
 }
 
-type SomeRate = Rate where it >= 100
+type SomeRate = BenchRate where it >= 100
 
 test "on any bench, a ramp takes as long as its tightest limit needs" (
   rates: [SomeRate; 4],

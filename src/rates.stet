@@ -8,48 +8,53 @@ import ./pressure { Hoses, SignedPressure }
 import ./ramp { Share, has_used_share, is_on_the_way, is_within_share, whole_way }
 import ./tick
 
-// Feet or knots per minute, in either direction.
-pub type PerMinute = Amount where it > 0
+// A rate that a client has set, in feet or knots per minute, and in either direction.
+pub type ClientRate = Amount where it > 0
 
 // A rate that's none is `max`, which leaves the pace to the bench.
-pub data Rates { altitude: PerMinute? = none, airspeed: PerMinute? = none }
+pub data ClientRates { altitude: ClientRate? = none, airspeed: ClientRate? = none }
 
 // Whether this change, in each of a minute's 600 ticks, would come to less than the rate.
-spec fn is_under(rate: PerMinute, start: Fraction, end: Fraction) -> Bool {
+spec fn is_under(rate: ClientRate, start: Fraction, end: Fraction) -> Bool {
   change = end.numerator * start.denominator - start.numerator * end.denominator
   600 * change.abs() < rate.units * start.denominator * end.denominator
 }
 
 // Whether a tick's move is slower than the rate, once its last count is left out for rounding.
-spec fn keeps_to(
-  limit: PerMinute?,
+spec fn keeps_to_client_rate(
+  chosen: ClientRate?,
   scale: Scale,
   from: SignedPressure,
   to: SignedPressure,
 ) -> Bool {
-  rate = limit else return true
+  rate = chosen else return true
   short = to.units - (to.units - from.units).sign()
   is_under(rate, scale.exact_amount_at(from.units), scale.exact_amount_at(short))
 }
 
 // Whether a tick's move is at least as fast as the rate.
-spec fn reaches(limit: PerMinute?, scale: Scale, from: SignedPressure, to: SignedPressure) -> Bool {
-  rate = limit else return false
+spec fn reaches_client_rate(
+  chosen: ClientRate?,
+  scale: Scale,
+  from: SignedPressure,
+  to: SignedPressure,
+) -> Bool {
+  rate = chosen else return false
   not is_under(rate, scale.exact_amount_at(from.units), scale.exact_amount_at(to.units))
 }
 
-pub spec fn keeps_to_both(rates: Rates, air: AirTable, from: Hoses, to: Hoses) -> Bool {
-  keeps_to(rates.altitude, air.altitude, from.static, to.static)
-    and keeps_to(rates.airspeed, air.airspeed, from.difference(), to.difference())
+pub spec fn keeps_to_both(rates: ClientRates, air: AirTable, from: Hoses, to: Hoses) -> Bool {
+  keeps_to_client_rate(rates.altitude, air.altitude, from.static, to.static)
+    and keeps_to_client_rate(rates.airspeed, air.airspeed, from.difference(), to.difference())
 }
 
-pub spec fn reaches_either(rates: Rates, air: AirTable, from: Hoses, to: Hoses) -> Bool {
-  reaches(rates.altitude, air.altitude, from.static, to.static)
-    or reaches(rates.airspeed, air.airspeed, from.difference(), to.difference())
+pub spec fn reaches_either(rates: ClientRates, air: AirTable, from: Hoses, to: Hoses) -> Bool {
+  reaches_client_rate(rates.altitude, air.altitude, from.static, to.static)
+    or reaches_client_rate(rates.airspeed, air.airspeed, from.difference(), to.difference())
 }
 
 // Returns how much of the way the tighter rate lets one tick go.
-pub fn Rates.share(self, air: AirTable, from: Hoses, to: Hoses) -> Share {
+pub fn ClientRates.share(self, air: AirTable, from: Hoses, to: Hoses) -> Share {
   claim never panics
   claim if @altitude is none and @airspeed is none { result == whole_way }
   claim if from != to { not has_used_share(from, from, to, result) }
@@ -69,19 +74,19 @@ pub fn Rates.share(self, air: AirTable, from: Hoses, to: Hoses) -> Share {
 
 // Finds the fewest counts that use up a tick's worth of the rate. That's never 0, so no rate can
 // stall a ramp.
-fn share_at(limit: PerMinute?, scale: Scale, from: SignedPressure, to: SignedPressure) -> Share {
+fn share_at(chosen: ClientRate?, scale: Scale, from: SignedPressure, to: SignedPressure) -> Share {
   spec way = to.units - from.units
   claim never panics
-  claim if limit is none or from == to { result == whole_way } else { result.whole == way.abs() }
+  claim if chosen is none or from == to { result == whole_way } else { result.whole == way.abs() }
   claim every at: SignedPressure {
     gone = (at.units - from.units).abs()
     if (from <= at <= to or to <= at <= from) and gone * result.whole <= way.abs() * result.part {
-      keeps_to(limit, scale, from, at)
-        and if gone == result.part < result.whole { reaches(limit, scale, from, at) }
+      keeps_to_client_rate(chosen, scale, from, at)
+        and if gone == result.part < result.whole { reaches_client_rate(chosen, scale, from, at) }
     }
   }
 
-  rate = limit else return whole_way
+  rate = chosen else return whole_way
   if from == to { return whole_way }
 
   left = (to - from).units
@@ -101,7 +106,7 @@ fn share_at(limit: PerMinute?, scale: Scale, from: SignedPressure, to: SignedPre
   spec furthest = from.units + left.sign() * too_few
   prove every at: SignedPressure {
     if (from <= at <= to or to <= at <= from) and (at.units - from.units).abs() <= enough {
-      keeps_to(limit, scale, from, at)
+      keeps_to_client_rate(chosen, scale, from, at)
     }
   } by {
     nearer_is_under(rate, scale, from.units, at.units - (at.units - from.units).sign(), furthest)
@@ -111,7 +116,7 @@ fn share_at(limit: PerMinute?, scale: Scale, from: SignedPressure, to: SignedPre
 }
 
 // Whether this change in one tick is as fast as the rate, or faster.
-fn uses_up(rate: PerMinute, start: Fraction, end: Fraction) -> Bool {
+fn uses_up(rate: ClientRate, start: Fraction, end: Fraction) -> Bool {
   claim never panics
   claim result == not is_under(rate, start, end)
 
@@ -120,7 +125,7 @@ fn uses_up(rate: PerMinute, start: Fraction, end: Fraction) -> Bool {
 }
 
 // If a move is under the rate, then so is any part of it.
-proof fn nearer_is_under(rate: PerMinute, scale: Scale, from: Int, at: Int, to: Int) {
+proof fn nearer_is_under(rate: ClientRate, scale: Scale, from: Int, at: Int, to: Int) {
   require from <= at <= to or to <= at <= from
   require is_under(rate, scale.exact_amount_at(from), scale.exact_amount_at(to))
   claim is_under(rate, scale.exact_amount_at(from), scale.exact_amount_at(at))
@@ -134,7 +139,7 @@ proof fn nearer_is_under(rate: PerMinute, scale: Scale, from: Int, at: Int, to: 
   )
 }
 
-proof fn between_is_under(rate: PerMinute, a: Fraction, b: Fraction, c: Fraction) {
+proof fn between_is_under(rate: ClientRate, a: Fraction, b: Fraction, c: Fraction) {
   require lies_between(a, b, c), is_under(rate, a, c)
   claim is_under(rate, a, b)
 

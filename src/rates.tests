@@ -3,7 +3,7 @@ import ./examples { example_bench, example_table }
 import ./leak { Leaks }
 import ./pressure { Pascals }
 
-fn counts_at(rate: PerMinute, scale: Scale, from: SignedPressure, to: SignedPressure) -> Int {
+fn counts_at(rate: ClientRate, scale: Scale, from: SignedPressure, to: SignedPressure) -> Int {
   share_at(rate, scale, from, to).part
 }
 
@@ -39,10 +39,10 @@ test "the tighter rate sets the share" {
   from = Hoses { static: 101_325, pitot: 101_325 }
   to = Hoses { static: 101_144.58, pitot: 101_160.78 }  // 50 ft and 10 kt
   climb = Share { part: 3609, whole: 180_420 }
-  expect Rates {}.share(air, from, to) == whole_way
-  expect Rates { altitude: 600 }.share(air, from, to) == climb
-  expect Rates { altitude: 600, airspeed: 600 }.share(air, from, to) == climb
-  expect Rates { altitude: 600, airspeed: 60 }.share(air, from, to)
+  expect ClientRates {}.share(air, from, to) == whole_way
+  expect ClientRates { altitude: 600 }.share(air, from, to) == climb
+  expect ClientRates { altitude: 600, airspeed: 600 }.share(air, from, to) == climb
+  expect ClientRates { altitude: 600, airspeed: 60 }.share(air, from, to)
     == Share { part: 162, whole: 16_200 }
 }
 
@@ -51,7 +51,7 @@ test "the widest table doesn't overflow" {
   air = air_table.parse("quantity,value,pascals\n{rows}\n")
   from = Hoses { static: 0, pitot: 1_000_000 }
   to = Hoses { static: 1_000_000, pitot: 0 }
-  expect Rates { altitude: 300_000, airspeed: 300_000 }.share(air, from, to)
+  expect ClientRates { altitude: 300_000, airspeed: 300_000 }.share(air, from, to)
     == Share { part: 500_000, whole: 2_000_000_000 }
 }
 
@@ -107,7 +107,7 @@ fn Rows.counts_at(self, place: Place) -> Int {
 // A move of one quantity, with the rate that would take about so many ticks.
 data Move { gaps: [(Gap, Gap); 6], from: Place, to: Place, ticks: u8 }
 
-fn Move.rate(self, rows: Rows) -> PerMinute {
+fn Move.rate(self, rows: Rows) -> ClientRate {
   distance = rows.distance(rows.counts_at(@from), rows.counts_at(@to))
   Amount.units(
     max((distance * 600.0 / F64(Int(@ticks) + 1)).to_int() else panic("it's small"), 540)
@@ -115,8 +115,8 @@ fn Move.rate(self, rows: Rows) -> PerMinute {
 }
 
 // Whether the move keeps to the rate, apart from its last count.
-fn Rows.keeps_to(self, limit: PerMinute?, from: Pascals, to: Pascals) -> Bool {
-  rate = limit else return true
+fn Rows.keeps_to_client_rate(self, chosen: ClientRate?, from: Pascals, to: Pascals) -> Bool {
+  rate = chosen else return true
   @distance(from.units, to.units - (to - from).units.sign()) * 600.0 <= F64(rate.units) * 1.000001
 }
 
@@ -128,9 +128,9 @@ test "on any table, no tick outruns a rate, and a lone rate sets the time" (
   speeds = Rows.from_gaps(speed.gaps, 0, 1)
   air = air_table.parse("quantity,value,pascals\n{heights.csv("altitude")}{speeds.csv("airspeed")}")
   rates = each(
-    Rates { altitude: climb.rate(heights) },
-    Rates { airspeed: speed.rate(speeds) },
-    Rates { altitude: climb.rate(heights), airspeed: speed.rate(speeds) },
+    ClientRates { altitude: climb.rate(heights) },
+    ClientRates { airspeed: speed.rate(speeds) },
+    ClientRates { altitude: climb.rate(heights), airspeed: speed.rate(speeds) },
   )
 
   // This bench can cross a whole table in a tick or two.
@@ -147,8 +147,8 @@ test "on any table, no tick outruns a rate, and a lone rate sets the time" (
     expect ramp.can_hold(bench, Leaks {}, hoses)
     next = ramp.step(bench, Leaks {}, hoses, to, rates.share(air, hoses, to))
     expect next != hoses
-    expect heights.keeps_to(rates.altitude, hoses.static, next.static)
-    expect speeds.keeps_to(rates.airspeed, hoses.difference(), next.difference())
+    expect heights.keeps_to_client_rate(rates.altitude, hoses.static, next.static)
+    expect speeds.keeps_to_client_rate(rates.airspeed, hoses.difference(), next.difference())
     hoses = next
     ticks += 1
   }

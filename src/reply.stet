@@ -4,7 +4,7 @@ import ./command { BadLine }
 import ./figures { Figures }
 import ./leak_check { Report }
 import ./pressure { SignedPressure }
-import ./rates { PerMinute, Rates }
+import ./rates { ClientRate, ClientRates }
 import ./refusal { Refusal }
 import ./test_set { Limits, TestSet }
 import ./units { Unit, Units }
@@ -47,12 +47,12 @@ pub fn leak_report(report: Report, air: AirTable, units: Units) -> Text {
   "ok seconds={report.seconds} {describe(rates, units, suffix: "/min")}"
 }
 
-pub fn chosen_rates(rates: Rates, units: Units) -> Text {
+pub fn chosen_rates(rates: ClientRates, units: Units) -> Text {
   "ok altitude={rate(rates.altitude, units.altitude)} airspeed={rate(rates.airspeed, units.airspeed)}"
 }
 
-fn rate(limit: PerMinute?, unit: Unit) -> Text {
-  if limit is some(known) { "{unit.show_amount(known)}/min" } else { "max" }
+fn rate(chosen: ClientRate?, unit: Unit) -> Text {
+  if chosen is some(known) { "{unit.show_amount(known)}/min" } else { "max" }
 }
 
 pub fn chosen_limits(limits: Limits, air: AirTable, units: Units) -> Text {

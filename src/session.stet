@@ -1,10 +1,10 @@
 // What one connection remembers, and what each of its commands does.
 import server/listener
 import ./air_table { AirTable, Amount, Scale }
-import ./command { Command, TypedRate }
+import ./command { Command, ClientRateAsTyped }
 import ./live
 import ./pressure { SignedPressure }
-import ./rates { PerMinute }
+import ./rates { ClientRate }
 import ./refusal { Refusal }
 import ./reply
 import ./simulation { ChangeKind, Simulation }
@@ -146,6 +146,6 @@ fn pressure_for(scale: Scale, unit: Unit, typed: Amount?) -> SignedPressure? {
   scale.pressure_for(amount) else fail Refusal.off_table
 }
 
-fn rate_for(unit: Unit, typed: TypedRate?) -> PerMinute? {
+fn rate_for(unit: Unit, typed: ClientRateAsTyped?) -> ClientRate? {
   unit.to_table_amount(try typed) else panic("no rate is that large")
 }

@@ -5,7 +5,7 @@ import ./leak { Leak, Leaks }
 import ./leak_check { CheckSeconds, Outcome, Progress, Report, drifted, is_too_sudden }
 import ./pressure { Difference, Hoses, SignedPressure }
 import ./ramp
-import ./rates { PerMinute, Rates, keeps_to_both, reaches_either }
+import ./rates { ClientRate, ClientRates, keeps_to_both, reaches_either }
 import ./refusal { Refusal }
 import ./tick
 
@@ -25,7 +25,7 @@ pub type TestSet {
   pub readonly leaks: Leaks,
   recent: [Hoses; tick.per_second],  // the hoses as each of the latest ticks began, newest first
   pub readonly limits: Limits = Limits {},
-  pub readonly rates: Rates = Rates {},
+  pub readonly rates: ClientRates = ClientRates {},
   ignores_rates: Bool = false,  // from `ground` until the target next changes
   mode: Mode = :vented,
   last_check: Outcome? = none,
@@ -132,7 +132,7 @@ spec fn is_near_ground(bench: Bench, hoses: Hoses) -> Bool {
 pub fn TestSet.new(bench: Bench) -> TestSet {
   claim result.bench == bench and result.leaks == bench.first_leaks
   claim result.mode is :vented and result.last_check is none and result.is_stable()
-  claim result.rates == Rates { altitude: none, airspeed: none }
+  claim result.rates == ClientRates { altitude: none, airspeed: none }
   claim result.limits == Limits { min_static: none, max_difference: none }
   claim every hoses in result.recent { hoses == result.hoses }
 
@@ -304,7 +304,7 @@ pub fn TestSet.set_limit(edit self, quantity: Quantity, limit: SignedPressure?) 
 }
 
 // A rate that's none is removed.
-pub fn TestSet.set_rate(edit self, quantity: Quantity, rate: PerMinute?) {
+pub fn TestSet.set_rate(edit self, quantity: Quantity, rate: ClientRate?) {
   claim @rates.altitude == if quantity is :altitude { rate } else { old @rates.altitude }
   claim @rates.airspeed == if quantity is :airspeed { rate } else { old @rates.airspeed }
   claim self == TestSet { ..old self, rates: @rates }

@@ -113,7 +113,7 @@ test "a leak check is abandoned before it passes a limit, even one that's set me
 
 type SomeStatic = Pressure where 10_000 <= it <= 107_000
 type SomeDifference = Difference where -300 <= it <= 37_000
-type SomeRate = PerMinute where 0.54 <= it <= 328_083.99  // from 1 km/h/min to 100,000 m/min
+type SomeRate = ClientRate where 0.54 <= it <= 328_083.99  // from 1 km/h/min to 100,000 m/min
 type PumpRate = Pressure where 100 <= it <= 2000
 
 type Action =

@@ -1,5 +1,5 @@
-// Display units. They only change how numbers are typed and shown, since the test set itself keeps
-// nothing but pressures.
+// Display units. They only change how numbers are typed and shown, since the test set keeps its
+// targets and limits as pressures, and its rates in feet or knots per minute.
 import ./air_table { Amount, Quantity }
 import ./pressure { Pascals }
 
