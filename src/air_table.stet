@@ -9,8 +9,9 @@ pub type Amount = Decimal(3)
 
 type TableAmount = Amount where -1_000_000 <= it <= 1_000_000
 
-// An altitude is a static pressure, and an airspeed is a difference between the hoses.
-pub table Quantity | trend: Str {
+// An altitude is a static pressure, and an airspeed is a difference between the hoses. The
+// direction is the way that pressure goes as the quantity rises.
+pub table Quantity | direction: Str {
   altitude         | "fall"
   airspeed         | "rise"
 }
@@ -28,7 +29,7 @@ pub type BadTable =
   | no_last_newline
   | cell_runs_on(line: Int)
   | too_few_rows(Quantity)
-  | wrong_trend(Quantity, from: Amount, to: Amount)
+  | wrong_direction(Quantity, from: Amount, to: Amount)
 
 BadTable is Shown {
   fn text(self) -> LogLine {
@@ -38,8 +39,8 @@ BadTable is Shown {
       }
       :cell_runs_on(line) => "a cell on line {line} runs over the line's end, so check its quotes"
       :too_few_rows(quantity) => "it needs at least two rows for {quantity.name}"
-      :wrong_trend(quantity, from, to) => {
-        "the pressure must {quantity.trend} as {quantity.name} rises, but doesn't from {from} to {to}"
+      :wrong_direction(quantity, from, to) => {
+        "the pressure must {quantity.direction} as {quantity.name} rises, but doesn't from {from} to {to}"
       }
     }
   }
@@ -79,7 +80,7 @@ fn scale_of(quantity: Quantity, all_rows: [Row]) -> Scale {
   if rows.size < 2 { fail BadTable.too_few_rows(quantity) }
   for i in 1..rows.size {
     if not follows(rows[i - 1], rows[i]) {
-      fail BadTable.wrong_trend(quantity, from: rows[i - 1].value, to: rows[i].value)
+      fail BadTable.wrong_direction(quantity, from: rows[i - 1].value, to: rows[i].value)
     }
   }
 

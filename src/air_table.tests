@@ -31,7 +31,7 @@ test "a table that can't be read in both directions is refused" {
     "airspeed,200,1600",
     "airspeed,200,1500",
   )
-  expect parse("{header}{altitudes}{airspeeds}{row}\n") fails BadTable.wrong_trend(_, _, _)
+  expect parse("{header}{altitudes}{airspeeds}{row}\n") fails BadTable.wrong_direction(_, _, _)
 }
 
 test "the widest table doesn't overflow" {

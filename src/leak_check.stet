@@ -9,7 +9,8 @@ import ./tick
 pub type CheckSeconds = Int where 1 <= it <= 86_400
 
 // A check that's under way, and how many ticks the hoses have been sealed for.
-pub data Progress { seconds: CheckSeconds, ticks: Int } where 0 <= ticks < seconds * tick.per_second
+pub data CheckProgress { seconds: CheckSeconds, ticks: Int }
+  where 0 <= ticks < seconds * tick.per_second
 
 pub data Report { seconds: CheckSeconds, start: Hoses, end: Hoses }
 

@@ -4,7 +4,7 @@ import tasks
 import ./refusal { Refusal }
 import ./simulation { ChangeKind, Simulation }
 import ./test_set { TestSet }
-import ./waits { Progress, WaitId }
+import ./waits { WaitProgress, WaitId }
 
 pub shared port Live = SharedState<Simulation>
 
@@ -32,7 +32,7 @@ pub fn begin_wait() -> Wait {
   Wait { id: shared_state.change(Live, (simulation, _) => simulation.begin_wait()) }
 }
 
-pub fn Wait.progress(self) -> Progress {
+pub fn Wait.progress(self) -> WaitProgress {
   catch_up()
   shared_state.read(Live, simulation => simulation.waits.progress(@id))
     else panic("a wait is only forgotten when it's dropped")

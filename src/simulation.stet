@@ -4,7 +4,7 @@ import ./air_table { AirTable }
 import ./refusal { Refusal }
 import ./test_set { TestSet }
 import ./tick
-import ./waits { Progress, WaitId, Waits }
+import ./waits { WaitProgress, WaitId, Waits }
 
 pub type Simulation {
   pub readonly set: TestSet,
@@ -39,7 +39,7 @@ pub type Simulation {
   }
 
 // Whether this is what became of each wait that was under way.
-spec fn all_became(before: Waits, after: Waits, progress: Progress) -> Bool {
+spec fn all_became(before: Waits, after: Waits, progress: WaitProgress) -> Bool {
   every id: WaitId {
     if before.progress(id) == :under_way { after.progress(id) == progress }
   }

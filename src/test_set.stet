@@ -2,7 +2,7 @@
 import ./air_table { AirTable, Quantity }
 import ./bench { Bench }
 import ./leak { Leak, Leaks }
-import ./leak_check { CheckSeconds, Outcome, Progress, Report, drifted, is_too_sudden }
+import ./leak_check { CheckSeconds, Outcome, CheckProgress, Report, drifted, is_too_sudden }
 import ./pressure { Difference, Hoses, SignedPressure }
 import ./ramp
 import ./rates { ClientRate, ClientRates, keeps_to_both, reaches_either }
@@ -12,7 +12,7 @@ import ./tick
 const settling_ticks = 2 * tick.per_second
 
 // What the hoses are connected to: the open air, the pump, or nothing during a leak check.
-type Mode = vented | pumping | sealed(Progress)
+type Mode = vented | pumping | sealed(CheckProgress)
 
 // The top of the instrument's scale, as clients have given it. A limit that's none is `max`, which
 // leaves the bench file's in force.
@@ -334,13 +334,17 @@ pub fn TestSet.set_leaks(edit self, static: Leak?, pitot: Leak?) {
 // Seals the hoses. When the check ends, the pump brings them back to their targets.
 pub fn TestSet.start_leak_check(edit self, seconds: CheckSeconds) {
   claim succeeds == ((old self).is_stable() and old @mode is :pumping)
-  claim if succeeds { @mode == :sealed(Progress { seconds, ticks: 0 }) } else { self == old self }
+  claim if succeeds {
+    @mode == :sealed(CheckProgress { seconds, ticks: 0 })
+  } else {
+    self == old self
+  }
 
   if @mode is :sealed(_) { fail Refusal.checking }
   if @status() is not :stable { fail Refusal.not_stable }
   @rested_ticks = 0
   @last_check = none
-  @mode = :sealed(Progress { seconds, ticks: 0 })
+  @mode = :sealed(CheckProgress { seconds, ticks: 0 })
 }
 
 // Returns the result of the latest leak check, if that ran for its whole time.
@@ -414,12 +418,12 @@ pub fn TestSet.tick(edit self, air: AirTable) {
   }
 
   @recent = with_newest(@recent, @hoses)
-  if @mode is :sealed(Progress { seconds, ticks }) {
+  if @mode is :sealed(CheckProgress { seconds, ticks }) {
     next = drifted(@bench, @leaks, @hoses)
     if not would_harm(@bench, @limits, @hoses, next) {
       @hoses = next
       if ticks + 1 < seconds * tick.per_second {
-        @mode = :sealed(Progress { seconds, ticks: ticks + 1 })
+        @mode = :sealed(CheckProgress { seconds, ticks: ticks + 1 })
       } else {
         @mode = :pumping
         @last_check = :finished(Report { seconds, start: @target, end: next })
@@ -451,7 +455,7 @@ fn would_harm(bench: Bench, limits: Limits, from: Hoses, to: Hoses) -> Bool {
 
 // A check is abandoned just when the leaks would break a limit. Otherwise they alone move the
 // hoses, and the report comes with the check's last tick.
-spec fn is_next_in_check(before: TestSet, progress: Progress, after: TestSet) -> Bool {
+spec fn is_next_in_check(before: TestSet, progress: CheckProgress, after: TestSet) -> Bool {
   end = drifted(before.bench, before.leaks, before.hoses)
   is_safe = is_allowed(before.bench, end.static.units, end.pitot.units)
     and is_within(before.limits, end.static.units, end.pitot.units)

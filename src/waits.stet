@@ -3,13 +3,13 @@
 import shared_state { Table, Visitor }
 import ./test_set { TestSet }
 
-pub type Progress = under_way | stable(TestSet) | interrupted
+pub type WaitProgress = under_way | stable(TestSet) | interrupted
 
 pub data WaitId { round: Int, number: Int }
 
 // The waits that are under way all end together, so they share a row. Ending them then takes no
 // more time or memory however many there are, which matters since `ground` does it.
-data Round { numbers: Table<Int, ()> = Table(), progress: Progress = :under_way }
+data Round { numbers: Table<Int, ()> = Table(), progress: WaitProgress = :under_way }
 
 pub type Waits { rounds: Table<Int, Round> = Table(), round: Int = 0, begun: Int = 0 }
   // Only the present round is under way, and there's none after it.
@@ -36,7 +36,7 @@ pub fn Waits.visit_tables(edit self, edit visitor: Visitor) {
 fn Round.visit_tables(edit self, edit visitor: Visitor) { @numbers.visit(edit visitor) }
 
 // Returns none for a wait that has been forgotten.
-pub fn Waits.progress(self, id: WaitId) -> Progress? {
+pub fn Waits.progress(self, id: WaitId) -> WaitProgress? {
   round = try @rounds.get(id.round)
   if round.numbers.has(id.number) { round.progress } else { none }
 }
@@ -53,7 +53,7 @@ pub fn Waits.begin(edit self) -> WaitId {
 pub fn Waits.any_under_way(self) -> Bool { @rounds.has(@round) }
 
 // Ends every wait that's under way.
-pub fn Waits.end_all(edit self, ending: Progress) {
+pub fn Waits.end_all(edit self, ending: WaitProgress) {
   proved require ending is :interrupted or (ending is :stable(set) and set.is_stable())
   claim every id: WaitId {
     before = (old self).progress(id)

@@ -6,13 +6,13 @@ type Step = begin | stabilize | interrupt | forget(u8)
 test "each wait keeps its first ending until it's forgotten, and then leaves nothing" (
   steps: List<Step>,
 ) {
-  stable = Progress.stable(TestSet.new(example_bench()))
-  var waits = Waits.new(), model = List<(WaitId, Progress?)>()
+  stable = WaitProgress.stable(TestSet.new(example_bench()))
+  var waits = Waits.new(), model = List<(WaitId, WaitProgress?)>()
   for step in steps {
     match step {
       :begin => model.push((waits.begin(), :under_way))
       :stabilize | :interrupt => {
-        ending: Progress = if step is :stabilize { stable } else { :interrupted }
+        ending: WaitProgress = if step is :stabilize { stable } else { :interrupted }
         waits.end_all(ending)
         for edit wait in model {
           if wait.1 == :under_way { wait.1 = ending }
