@@ -3,10 +3,11 @@ import ./air_table { AirTable, Amount, Scale }
 import ./command { BadLine }
 import ./figures { Figures }
 import ./leak_check { Report }
+import ./limits { ClientLimits }
 import ./pressure { SignedPressure }
 import ./rates { ClientRate, ClientRates }
 import ./refusal { Refusal }
-import ./test_set { Limits, TestSet }
+import ./test_set { TestSet }
 import ./units { Unit, Units }
 
 pub const ok = "ok"
@@ -55,7 +56,7 @@ fn rate(chosen: ClientRate?, unit: Unit) -> Text {
   if chosen is some(known) { "{unit.show_amount(known)}/min" } else { "max" }
 }
 
-pub fn chosen_limits(limits: Limits, air: AirTable, units: Units) -> Text {
+pub fn chosen_limits(limits: ClientLimits, air: AirTable, units: Units) -> Text {
   altitude = top_of_scale(limits.min_static, air.altitude, units.altitude)
   airspeed = top_of_scale(limits.max_difference, air.airspeed, units.airspeed)
   "ok altitude={altitude} airspeed={airspeed}"

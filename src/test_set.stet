@@ -3,6 +3,9 @@ import ./air_table { AirTable, Quantity }
 import ./bench { Bench }
 import ./leak { Leak, Leaks }
 import ./leak_check { CheckSeconds, Outcome, CheckProgress, Report, drifted, is_too_sudden }
+import ./limits {
+  ClientLimits, is_no_looser, is_within_bench_limits, is_within_client_limits, refusal_for,
+}
 import ./pressure { Difference, Hoses, SignedPressure }
 import ./ramp
 import ./rates { ClientRate, ClientRates, keeps_to_both, reaches_either }
@@ -14,17 +17,13 @@ const settling_ticks = 2 * tick.per_second
 // What the hoses are connected to: the open air, the pump, or nothing during a leak check.
 type Mode = vented | pumping | sealed(CheckProgress)
 
-// The top of the instrument's scale, as clients have given it. A limit that's none is `max`, which
-// leaves the bench file's in force.
-pub data Limits { min_static: SignedPressure? = none, max_difference: Difference? = none }
-
 pub type TestSet {
   pub readonly bench: Bench,
   pub readonly hoses: Hoses,
   pub readonly target: Hoses,
   pub readonly leaks: Leaks,
   recent: [Hoses; tick.per_second],  // the hoses as each of the latest ticks began, newest first
-  pub readonly limits: Limits = Limits {},
+  pub readonly limits: ClientLimits = ClientLimits {},
   pub readonly rates: ClientRates = ClientRates {},
   ignores_rates: Bool = false,  // from `ground` until the target next changes
   mode: Mode = :vented,
@@ -32,8 +31,8 @@ pub type TestSet {
   rested_ticks: Int = settling_ticks,  // how long the hoses have been on target, up to that limit
 }
   // Neither the hoses nor their target is ever outside the bench file's limits or the pump's range.
-  claim is_allowed(@bench, @hoses.static.units, @hoses.pitot.units)
-  claim is_allowed(@bench, @target.static.units, @target.pitot.units)
+  claim is_within_bench_limits(@bench, @hoses.static.units, @hoses.pitot.units)
+  claim is_within_bench_limits(@bench, @target.static.units, @target.pitot.units)
   claim ramp.can_hold(@bench, @leaks, @hoses)
   claim every method { @bench == old @bench }
   claim every method except [tick, vent] { @hoses == old @hoses }
@@ -42,9 +41,9 @@ pub type TestSet {
   claim every method except [aim, hold, go_to_ground, vent, steer] { @target == old @target }
 
   // Nor are they ever beyond a limit that a client has set, and no such limit shuts out the ground.
-  claim is_within(@limits, @hoses.static.units, @hoses.pitot.units)
-  claim is_within(@limits, @target.static.units, @target.pitot.units)
-  claim is_within(@limits, @bench.ground.units, @bench.ground.units)
+  claim is_within_client_limits(@limits, @hoses.static.units, @hoses.pitot.units)
+  claim is_within_client_limits(@limits, @target.static.units, @target.pitot.units)
+  claim is_within_client_limits(@limits, @bench.ground.units, @bench.ground.units)
   claim is_no_looser(@limits, @bench)
   claim every method except [set_limit] { @limits == old @limits }
 
@@ -104,25 +103,6 @@ pub type TestSet {
 
 pub type Status = vented | ramping | settling | stable | checking
 
-// The pressures are in counts.
-spec fn is_allowed(bench: Bench, static: Int, pitot: Int) -> Bool {
-  limits = bench.instrument
-  limits.min_difference.units <= pitot - static <= limits.max_difference.units
-    and limits.min_static.units <= static <= limits.max_static.units
-    and bench.pump.min.units <= static <= bench.pump.max.units
-    and bench.pump.min.units <= pitot <= bench.pump.max.units
-}
-
-spec fn is_within(limits: Limits, static: Int, pitot: Int) -> Bool {
-  (if limits.min_static is some(lowest) { static >= lowest.units })
-    and (if limits.max_difference is some(highest) { pitot - static <= highest.units })
-}
-
-spec fn is_no_looser(limits: Limits, bench: Bench) -> Bool {
-  (if limits.min_static is some(lowest) { lowest >= bench.instrument.min_static })
-    and (if limits.max_difference is some(highest) { highest <= bench.instrument.max_difference })
-}
-
 spec fn is_near_ground(bench: Bench, hoses: Hoses) -> Bool {
   low = bench.ground.units - bench.vent_window.units
   high = bench.ground.units + bench.vent_window.units
@@ -133,7 +113,7 @@ pub fn TestSet.new(bench: Bench) -> TestSet {
   claim result.bench == bench and result.leaks == bench.first_leaks
   claim result.mode is :vented and result.last_check is none and result.is_stable()
   claim result.rates == ClientRates { altitude: none, airspeed: none }
-  claim result.limits == Limits { min_static: none, max_difference: none }
+  claim result.limits == ClientLimits { min_static: none, max_difference: none }
   claim every hoses in result.recent { hoses == result.hoses }
 
   ground = bench.at_ground()
@@ -167,43 +147,14 @@ pub fn TestSet.hoses_a_second_ago(self) -> Hoses {
   @recent[tick.per_second - 1]
 }
 
-// Returns the limit that these pressures would break, if there is one.
-fn broken_limit(
-  bench: Bench,
-  limits: Limits,
-  static: SignedPressure,
-  difference: Difference,
-) -> Refusal? {
-  proved require is_no_looser(limits, bench)
-  spec pitot_counts = static.units + difference.units
-  claim (result is none)
-    == (is_allowed(bench, static.units, pitot_counts)
-      and is_within(limits, static.units, pitot_counts))
-
-  min_static = limits.min_static else bench.instrument.min_static
-  if not (min_static <= static <= bench.instrument.max_static) { return :static_limit }
-
-  max_difference = limits.max_difference else bench.instrument.max_difference
-  if not (bench.instrument.min_difference <= difference <= max_difference) {
-    return :difference_limit
-  }
-
-  pitot = static + difference
-  if min(static, pitot) < bench.pump.min or max(static, pitot) > bench.pump.max {
-    return :pump_range
-  }
-
-  none
-}
-
 // Starts a ramp from wherever the hoses are. A part that's none keeps its present target.
 pub fn TestSet.aim(edit self, new_static: SignedPressure?, new_difference: Difference?) {
   spec static_asked = (new_static else (old @target).static).units
   spec difference_asked = (new_difference else (old @target).difference()).units
   claim succeeds
     == (old @mode is not :sealed(_)
-      and is_allowed(@bench, static_asked, static_asked + difference_asked)
-      and is_within(@limits, static_asked, static_asked + difference_asked))
+      and is_within_bench_limits(@bench, static_asked, static_asked + difference_asked)
+      and is_within_client_limits(@limits, static_asked, static_asked + difference_asked))
   claim if succeeds {
     @target.static.units == static_asked and @target.difference().units == difference_asked
   } else {
@@ -215,7 +166,7 @@ pub fn TestSet.aim(edit self, new_static: SignedPressure?, new_difference: Diffe
   if @mode is :sealed(_) { fail Refusal.checking }
   static = new_static else @target.static
   difference = new_difference else @target.difference()
-  if broken_limit(@bench, @limits, static, difference) is some(limit) { fail limit }
+  if refusal_for(@bench, @limits, static, difference) is some(reason) { fail reason }
   @mode = :pumping
   @steer(Hoses { static, pitot: static + difference })
 }
@@ -255,8 +206,8 @@ pub fn TestSet.vent(edit self) {
 }
 
 fn TestSet.steer(edit self, target: Hoses) {
-  proved require is_allowed(@bench, target.static.units, target.pitot.units)
-  proved require is_within(@limits, target.static.units, target.pitot.units)
+  proved require is_within_bench_limits(@bench, target.static.units, target.pitot.units)
+  proved require is_within_client_limits(@limits, target.static.units, target.pitot.units)
   proved require @mode is :pumping or target == @target
 
   if target == @target { return }
@@ -268,16 +219,16 @@ fn TestSet.steer(edit self, target: Hoses) {
 // A limit that's none brings back the bench file's. Any other has to leave room for the hoses, for
 // their target and for the ground, or the instrument would be taken past it.
 pub fn TestSet.set_limit(edit self, quantity: Quantity, limit: SignedPressure?) {
-  spec asked = Limits {
+  spec asked = ClientLimits {
     min_static: if quantity is :altitude { limit } else { old @limits.min_static },
     max_difference: if quantity is :airspeed { limit } else { old @limits.max_difference },
   }
 
   claim succeeds
     == (is_no_looser(asked, @bench)
-      and is_within(asked, @hoses.static.units, @hoses.pitot.units)
-      and is_within(asked, @target.static.units, @target.pitot.units)
-      and is_within(asked, @bench.ground.units, @bench.ground.units))
+      and is_within_client_limits(asked, @hoses.static.units, @hoses.pitot.units)
+      and is_within_client_limits(asked, @target.static.units, @target.pitot.units)
+      and is_within_client_limits(asked, @bench.ground.units, @bench.ground.units))
   claim if limit is none { succeeds }
   claim @limits == if succeeds { asked } else { old @limits }
   claim self == TestSet { ..old self, limits: @limits }
@@ -446,10 +397,10 @@ fn with_newest(recent: [Hoses; tick.per_second], newest: Hoses) -> [Hoses; tick.
   shifted
 }
 
-fn would_harm(bench: Bench, limits: Limits, from: Hoses, to: Hoses) -> Bool {
+fn would_harm(bench: Bench, limits: ClientLimits, from: Hoses, to: Hoses) -> Bool {
   proved require is_no_looser(limits, bench)
 
-  broken_limit(bench, limits, to.static, to.difference()) is not none
+  refusal_for(bench, limits, to.static, to.difference()) is not none
     or is_too_sudden(bench, from, to)
 }
 
@@ -457,8 +408,8 @@ fn would_harm(bench: Bench, limits: Limits, from: Hoses, to: Hoses) -> Bool {
 // hoses, and the report comes with the check's last tick.
 spec fn is_next_in_check(before: TestSet, progress: CheckProgress, after: TestSet) -> Bool {
   end = drifted(before.bench, before.leaks, before.hoses)
-  is_safe = is_allowed(before.bench, end.static.units, end.pitot.units)
-    and is_within(before.limits, end.static.units, end.pitot.units)
+  is_safe = is_within_bench_limits(before.bench, end.static.units, end.pitot.units)
+    and is_within_client_limits(before.limits, end.static.units, end.pitot.units)
     and ramp.is_gentle(before.bench, before.hoses, end)
   if not is_safe { return after.last_check == :abandoned }
 

@@ -70,7 +70,7 @@ test "a limit may be at the bench file's, but not a count beyond it" {
   expect set.set_limit(:airspeed, 36_000.001) fails Refusal.difference_limit
   set.set_limit(:altitude, 11_000)
   set.set_limit(:airspeed, 36_000)
-  expect set.limits == Limits { min_static: 11_000, max_difference: 36_000 }
+  expect set.limits == ClientLimits { min_static: 11_000, max_difference: 36_000 }
 }
 
 test "a limit has to leave room for both ends of a ramp" {
