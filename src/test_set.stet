@@ -35,7 +35,7 @@ pub type TestSet {
   claim is_within_bench_limits(@bench, @target.static.units, @target.pitot.units)
   claim ramp.can_hold(@bench, @leaks, @hoses)
   claim every method { @bench == old @bench }
-  claim every method except [tick, vent] { @hoses == old @hoses }
+  claim every method except [tick, tick_ramp, tick_check, vent] { @hoses == old @hoses }
   claim every method except [tick] { @recent == old @recent }
   claim every method except [set_leaks] { @leaks == old @leaks }
   claim every method except [aim, hold, go_to_ground, vent, steer] { @target == old @target }
@@ -73,7 +73,7 @@ pub type TestSet {
   claim every method {
     @rested_ticks == 0 or (@hoses == old @hoses and @target == old @target)
   }
-  claim every method except [tick] { @rested_ticks <= old @rested_ticks }
+  claim every method except [tick, tick_ramp] { @rested_ticks <= old @rested_ticks }
 
   // Nothing else starts it again, apart from a leak check.
   claim every method except [start_leak_check] {
@@ -86,15 +86,15 @@ pub type TestSet {
   claim every method {
     if @mode is :sealed(_) { @target == old @target }
   }
-  claim every method except [tick, start_leak_check] {
+  claim every method except [tick, tick_check, start_leak_check] {
     if @mode is :sealed(_) { @mode == old @mode }
   }
-  claim every method except [tick] {
+  claim every method except [tick, tick_check] {
     if @last_check is some(:finished(_)) { @last_check == old @last_check }
   }
 
   // Only these can stop a check, and its outcome is kept until the next one begins.
-  claim every method except [tick, hold, go_to_ground, vent, cut_check_short] {
+  claim every method except [tick, tick_check, hold, go_to_ground, vent, cut_check_short] {
     if old @mode is :sealed(_) { @mode == old @mode }
   }
   claim every method except [start_leak_check] {
@@ -326,7 +326,6 @@ fn TestSet.cut_check_short(edit self, outcome: Outcome) {
 // Moves the simulation on by one tick.
 pub fn TestSet.tick(edit self, air: AirTable) {
   claim never panics
-  claim @target == old @target
   claim ramp.is_gentle(@bench, old @hoses, @hoses)
   claim ramp.is_pumpable(@bench, @leaks, old @hoses, @hoses)
   claim if old @mode is :pumping { ramp.is_on_the_way(old @hoses, @hoses, @target) }
@@ -369,26 +368,43 @@ pub fn TestSet.tick(edit self, air: AirTable) {
   }
 
   @recent = with_newest(@recent, @hoses)
-  if @mode is :sealed(CheckProgress { seconds, ticks }) {
-    next = drifted(@bench, @leaks, @hoses)
-    if not would_harm(@bench, @limits, @hoses, next) {
-      @hoses = next
-      if ticks + 1 < seconds * tick.per_second {
-        @mode = :sealed(CheckProgress { seconds, ticks: ticks + 1 })
+  match @mode {
+    :vented | :pumping => @tick_ramp(air)
+    :sealed(progress) => {
+      next = drifted(@bench, @leaks, @hoses)
+      if would_harm(@bench, @limits, @hoses, next) {
+        // The pump takes over in this same tick, so the leaks never get the hoses there.
+        @cut_check_short(:abandoned)
+        @tick_ramp(air)
       } else {
-        @mode = :pumping
-        @last_check = :finished(Report { seconds, start: @target, end: next })
+        @tick_check(progress, next)
       }
-
-      return
     }
-
-    @cut_check_short(:abandoned)
   }
+}
+
+// The pump takes the hoses one step toward their target, or else holds them there.
+fn TestSet.tick_ramp(edit self, air: AirTable) {
+  proved require @mode is not :sealed(_)
 
   if @hoses == @target { @rested_ticks = min(@rested_ticks + 1, settling_ticks) }
   most = if @ignores_rates { ramp.whole_way } else { @rates.share(air, @hoses, @target) }
   @hoses = ramp.step(@bench, @leaks, @hoses, @target, most)
+}
+
+// The leaks take the hoses to `next`. The check's last tick also makes its report.
+fn TestSet.tick_check(edit self, progress: CheckProgress, next: Hoses) {
+  proved require @mode == :sealed(progress) and next == drifted(@bench, @leaks, @hoses)
+  proved require not would_harm(@bench, @limits, @hoses, next)
+
+  @hoses = next
+  CheckProgress { seconds, ticks } = progress
+  if ticks + 1 < seconds * tick.per_second {
+    @mode = :sealed(CheckProgress { seconds, ticks: ticks + 1 })
+  } else {
+    @mode = :pumping
+    @last_check = :finished(Report { seconds, start: @target, end: next })
+  }
 }
 
 fn with_newest(recent: [Hoses; tick.per_second], newest: Hoses) -> [Hoses; tick.per_second] {
