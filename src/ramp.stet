@@ -3,6 +3,8 @@
 // A ramp is a straight line from where the hoses are to their target, at the pace of whichever
 // limit is tightest. So the difference goes steadily from one allowed value to another, however
 // unlike the pump's two rates are.
+part proofs/ramp
+
 import ./bench { Bench, BenchRate }
 import ./leak { Leaks, drift, drift_is_gradual }
 import ./pressure { Hoses, Pascals }
@@ -16,8 +18,9 @@ pub const whole_way: Share = Share { part: 1, whole: 1 }
 // This is rounded toward zero.
 fn Share.of(self, counts: Int) -> Int { counts * @part / @whole }
 
-fn Share.fits(self, counts: Int, limit: Int) -> Bool {
-  counts.abs() * @part <= i128(limit) * @whole
+// Whether this share of a move, unrounded, is no more than a tick may go.
+fn Share.fits(self, counts: Int, counts_per_tick: Int) -> Bool {
+  counts.abs() * @part <= i128(counts_per_tick) * @whole
 }
 
 spec fn is_between(from: Pascals, at: Pascals, to: Pascals) -> Bool {
@@ -86,9 +89,9 @@ spec fn could_arrive(bench: Bench, leaks: Leaks, from: Hoses, to: Hoses, ticks: 
     and fits_in(pitot_left - pitot_leaked, ticks, bench.pump.pitot_rate)
 }
 
-// Whether the static pressure and the difference have each gone one tick's share of the way, or
-// further. A share is rounded down to a whole count.
-spec fn has_gone_share(from: Hoses, at: Hoses, to: Hoses, ticks: Int) -> Bool {
+// Whether the static pressure and the difference have each gone the first of so many equal steps,
+// or further. A step is rounded down to a whole count.
+spec fn has_gone_equal_step(from: Hoses, at: Hoses, to: Hoses, ticks: Int) -> Bool {
   (at.static - from.static).units.abs() >= (to.static - from.static).units.abs() / ticks
     and (at.difference() - from.difference()).units.abs()
       >= (to.difference() - from.difference()).units.abs() / ticks
@@ -98,7 +101,7 @@ spec fn has_gone_share(from: Hoses, at: Hoses, to: Hoses, ticks: Int) -> Bool {
 pub spec fn is_full_speed(bench: Bench, leaks: Leaks, from: Hoses, at: Hoses, to: Hoses) -> Bool {
   every ticks: Int {
     if ticks >= 1 and could_arrive(bench, leaks, from, to, ticks) {
-      has_gone_share(from, at, to, ticks)
+      has_gone_equal_step(from, at, to, ticks)
     }
   }
 }
@@ -189,6 +192,21 @@ spec fn Pace.covers(self, from: Hoses, to: Hoses, ticks: Int) -> Bool {
     and (to.difference() - from.difference()).units.abs() <= ticks * @difference
 }
 
+// Whether one tick may go that share of a move, which is given in counts.
+fn Pace.allows(self, static: Int, difference: Int, share: Share) -> Bool {
+  share.fits(static, @static)
+    and share.fits(difference, @difference)
+    and share.fits(static + difference, @pitot)
+}
+
+// Returns how many ticks a move takes, at the pace of its slowest pressure.
+fn Pace.fewest_ticks(self, static: Int, difference: Int) -> Int {
+  max(
+    max(ticks_for(static, @static), ticks_for(difference, @difference)),
+    ticks_for(static + difference, @pitot),
+  )
+}
+
 // Goes `most` of the way, if the pace allows that. Otherwise divides the way into as few equal
 // steps as it does allow, and takes the first.
 fn along_line(from: Hoses, to: Hoses, pace: Pace, most: Share) -> Hoses {
@@ -203,35 +221,21 @@ fn along_line(from: Hoses, to: Hoses, pace: Pace, most: Share) -> Hoses {
 
   claim is_within_share(from, result, to, most)
   claim has_used_share(from, result, to, most) or every n: Int {
-    if n >= 1 and pace.covers(from, to, n) { has_gone_share(from, result, to, n) }
+    if n >= 1 and pace.covers(from, to, n) { has_gone_equal_step(from, result, to, n) }
   }
 
   static_left = (to.static - from.static).units
   difference_left = (to.difference() - from.difference()).units
-  if most.fits(static_left, pace.static)
-      and most.fits(difference_left, pace.difference)
-      and most.fits(static_left + difference_left, pace.pitot) {
-    proof parts_fit(static_left, 0, most, pace.static)
-    proof parts_fit(difference_left, 0, most, pace.difference)
-    proof parts_fit(static_left, difference_left, most, pace.pitot)
+  if pace.allows(static_left, difference_left, most) {
+    // Rounding can't take that share over the pace.
+    proof share_keeps_to_pace(static_left, difference_left, most, pace)
     return part_way(from, to, most)
   }
 
-  ticks = max(
-    max(ticks_for(static_left, pace.static), ticks_for(difference_left, pace.difference)),
-    ticks_for(static_left + difference_left, pace.pitot),
-  )
+  ticks = pace.fewest_ticks(static_left, difference_left)
 
-  proof shares_fit(static_left, 0, ticks, pace.static)
-  proof shares_fit(difference_left, 0, ticks, pace.difference)
-  proof shares_fit(static_left, difference_left, ticks, pace.pitot)
-  proof fewer_shares_are_larger(static_left, ticks)
-  proof fewer_shares_are_larger(difference_left, ticks)
-  proof too_large_a_share(static_left, pace.static, ticks, most)
-  proof too_large_a_share(difference_left, pace.difference, ticks, most)
-  proof too_large_a_share(static_left + difference_left, pace.pitot, ticks, most)
-  proof smaller_share(static_left, ticks, most)
-  proof smaller_share(difference_left, ticks, most)
+  // That step keeps to the pace, no steady ramp's is longer, and it goes no further than `most`.
+  proof first_step_is_right(static_left, difference_left, ticks, most, pace)
   part_way(from, to, Share { part: 1, whole: ticks })
 }
 
@@ -242,9 +246,9 @@ fn part_way(from: Hoses, to: Hoses, share: Share) -> Hoses {
 
   static_left = (to.static - from.static).units
   difference_left = (to.difference() - from.difference()).units
-  proof parts_keep_order(static_left, difference_left, share)
 
   // The pitot hose takes the rounding, so that the difference never moves backward by a count.
+  proof rounded_share_is_on_the_way(static_left, difference_left, share)
   static_step = share.of(static_left)
   pitot_step = static_step + share.of(difference_left)
   Hoses {
@@ -263,39 +267,4 @@ fn per_tick(rate: BenchRate) -> Int { rate.units / tick.per_second }
 
 fn ticks_for(counts: Int, counts_per_tick: Int) -> Int {
   max(counts.abs().ceil_div(counts_per_tick), 1)
-}
-
-// If a move fits in so many ticks, then so do its two parts when each is rounded toward zero.
-proof fn shares_fit(a: Int, b: Int, ticks: Int, limit: Int) {
-  require limit >= 1 and ticks >= 1 and ticks >= (a + b).abs().ceil_div(limit)
-  claim (a / ticks + b / ticks).abs() <= limit
-}
-
-proof fn fewer_shares_are_larger(counts: Int, ticks: Int) {
-  require ticks >= 1
-  claim every more: Int {
-    if more >= ticks { (counts / ticks).abs() >= counts.abs() / more }
-  }
-}
-
-// The same goes for any share of a move.
-proof fn parts_fit(a: Int, b: Int, share: Share, limit: Int) {
-  require (a + b).abs() * share.part <= limit * share.whole
-  claim (a * share.part / share.whole + b * share.part / share.whole).abs() <= limit
-}
-
-// However its two parts are rounded, a share of a move doesn't go backward or overshoot.
-proof fn parts_keep_order(a: Int, b: Int, share: Share) {
-  spec step = a * share.part / share.whole + b * share.part / share.whole
-  claim 0 <= step <= a + b or a + b <= step <= 0
-}
-
-proof fn too_large_a_share(counts: Int, limit: Int, ticks: Int, share: Share) {
-  require limit >= 1 and ticks >= 1 and ticks >= counts.abs().ceil_div(limit)
-  claim if counts.abs() * share.part > limit * share.whole { ticks * share.part >= share.whole }
-}
-
-proof fn smaller_share(counts: Int, ticks: Int, share: Share) {
-  require ticks >= 1 and ticks * share.part >= share.whole
-  claim (counts / ticks).abs() * share.whole <= counts.abs() * share.part
 }
