@@ -1,5 +1,10 @@
 #!/usr/bin/env python3
-"""Checks what a simulation can't: real sockets, real time, a stall, many clients and a huge table."""
+"""Checks what a simulation can't: real sockets, real time, a stall, many clients and a huge table.
+
+Each stage gets a new server, so it starts vented, with no leaks, rates or limits, and sets up
+whatever else it needs.
+"""
+import contextlib
 import json
 import os
 import resource
@@ -56,6 +61,25 @@ def write_files():
         file.writelines(f"altitude,{n / 10},{(1_000_000 - n * 2) / 10}\n" for n in range(400_000))
 
 
+@contextlib.contextmanager
+def new_server():
+    """Runs the server for one stage, and expects a clean shutdown afterward."""
+    arguments = ["--listen", f"127.0.0.1:{PORT}", "--bench", "bench.json", "--table", "table.csv"]
+    with subprocess.Popen(
+        [os.environ["PROGRAM"], *arguments],
+        stdout=subprocess.PIPE,
+        text=True,
+        preexec_fn=lambda: resource.setrlimit(resource.RLIMIT_NOFILE, (MAX_FILES, MAX_FILES)),
+    ) as server:
+        try:
+            assert server.stdout.readline().startswith("listening on")
+            yield server
+            server.terminate()
+            assert server.wait(10) == 0
+        finally:
+            server.kill()
+
+
 def run_session():
     pilot = Client()
     waiters = [Client() for _ in range(200)]
@@ -87,7 +111,7 @@ def run_session():
     pilot.ask("read", "ok state=vented altitude=0.0ft airspeed=0.0kt")
 
 
-def run_interruptions():
+def run_undisturbed_script():
     # A script that has closed its sending side runs to its end, if it's left alone.
     script = Client()
     script.send("altitude 100\nwait 0\nwait 60\nground\nwait 60\nvent")
@@ -96,6 +120,8 @@ def run_interruptions():
     for start in ["ok\n", "error timeout", f"{stable}100.0ft", "ok\n", f"{stable}0.0ft", "ok\n"]:
         script.expect(start)
 
+
+def run_unfinished_lines():
     # Without its newline, only `ground` runs.
     for last_line, answer in [("altitude 30", "error unfinished-line "), ("ground", "ok\n")]:
         script = Client()
@@ -106,6 +132,8 @@ def run_interruptions():
         assert script.lines.read() == ""
     Client().ask("target", "ok altitude=0.0ft")
 
+
+def run_interruptions():
     # This leak stalls the ramp. Of the scripts that wait, a third stay, a third close their sending
     # side and a third are killed. One more has queued far more than the sockets hold.
     pilot = Client()
@@ -135,6 +163,7 @@ def run_interruptions():
 def run_rates():
     # At the highest rate, each tick crosses 1667 rows. Its 333.333 Pa is rounded up to a count.
     pilot = Client()
+    pilot.ask("leak pitot 6")  # The pump makes this up, so it doesn't show in a trend.
     pilot.ask("rate altitude 100000")
     pilot.ask("altitude 39000")
     time.sleep(1.2)
@@ -223,7 +252,7 @@ def run_stall(server):
 
     # The pitot pump sets the pace, at 5000 Pa/s. The ramp gets none of the ticks from the first
     # stall, and all from the second. Each bound is one tick wide, however slow the machine is.
-    pilot.ask("leak pitot 0")
+    pilot.ask("read", "ok state=vented")  # The connection is accepted before the first stall.
     earliest_start = stall(1, "altitude 39000")
     latest_start = time.monotonic()
     earliest_reading = stall(1, "target")
@@ -231,12 +260,13 @@ def run_stall(server):
     assert min(earliest_reading - latest_start - 0.1, 15.6) <= seconds
     assert seconds <= time.monotonic() - earliest_start + 0.1
 
+    pilot.ask("ground")
+    pilot.ask("wait 30")
+
 
 def run_full():
     # This leak stalls the ramp, so no wait ends. A script gives up on each one, and tries again.
     pilot = Client()
-    pilot.ask("ground")
-    pilot.ask("wait 30")
     pilot.ask("leak static 60000")
     pilot.ask("altitude 30000")
     for _ in range(MAX_FILES):
@@ -253,23 +283,17 @@ def run_full():
 
 
 write_files()
-arguments = ["--listen", f"127.0.0.1:{PORT}", "--bench", "bench.json", "--table", "table.csv"]
-server = subprocess.Popen(
-    [os.environ["PROGRAM"], *arguments],
-    stdout=subprocess.PIPE,
-    text=True,
-    preexec_fn=lambda: resource.setrlimit(resource.RLIMIT_NOFILE, (MAX_FILES, MAX_FILES)),
-)
-try:
-    assert server.stdout.readline().startswith("listening on")
-    run_session()
-    run_interruptions()
-    run_rates()
-    run_limits()
-    run_slow_readers()
+for stage in [
+    run_session,
+    run_undisturbed_script,
+    run_unfinished_lines,
+    run_interruptions,
+    run_rates,
+    run_limits,
+    run_slow_readers,
+    run_full,
+]:
+    with new_server():
+        stage()
+with new_server() as server:
     run_stall(server)
-    run_full()
-    server.terminate()
-    assert server.wait(10) == 0
-finally:
-    server.kill()
