@@ -187,3 +187,19 @@ test "a report is refused just when its connection's latest check was" (
     }
   })
 }
+
+test "README.md's leak check" with scenarios {
+  with_server(() => {
+    arrived = "ok state=stable altitude=2000.0ft airspeed=100.0kt static=94212.900Pa "
+      + "pitot=95843.200Pa difference=1630.300Pa"
+    expect ask("a", "goto 2000 100") == "ok" and ask("a", "wait 60") == arrived
+    send_all("a", ["leak static 2", "check 10"])
+    expect ask("a", "wait 60") == arrived
+    expect ask("a", "report")
+      == "ok seconds=10 altitude=-40.5ft/min airspeed=-4.4kt/min static=142.038Pa/min "
+        + "pitot=4.200Pa/min difference=-137.838Pa/min"
+    expect ask("a", "vent") == "error not-near-ground both hoses must be near ground pressure first"
+    expect ask("a", "ground") == "ok" and ask("a", "wait 60") == "ok state=stable {on_the_ground}"
+    expect ask("a", "vent") == "ok"
+  })
+}
