@@ -1,7 +1,7 @@
 // What one connection remembers, and what each of its commands does.
 import server/listener
 import ./air_table { AirTable, Amount, Scale }
-import ./command { Command, ClientRateAsTyped }
+import ./command { ClientRateAsTyped, Command }
 import ./live
 import ./pressure { SignedPressure }
 import ./rates { ClientRate }
@@ -120,9 +120,7 @@ pub fn Session.run(
       for unit in chosen { @units.choose(unit) }
       reply.chosen_units(@units)
     }
-    :wait(timeout) => {
-      reply.reading(wait_until_stable(edit connection, timeout), air, @units)
-    }
+    :wait(timeout) => reply.reading(wait_until_stable(edit connection, timeout), air, @units)
   }
 }
 

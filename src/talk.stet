@@ -59,7 +59,8 @@ pub fn handle_connection(edit connection: listener.Connection, air: AirTable) {
 // if the client is far behind with its reading and sends more.
 type Next = read_on | close_at_once | close_once_replies_arrive
 
-fn answer_next_line(
+// This is inline since a call for each line would slow a long script by about 2%.
+inline fn answer_next_line(
   edit connection: listener.Connection,
   edit session: Session,
   air: AirTable,

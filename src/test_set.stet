@@ -2,7 +2,7 @@
 import ./air_table { AirTable, Quantity }
 import ./bench { Bench }
 import ./leak { Leak, Leaks }
-import ./leak_check { CheckSeconds, Outcome, CheckProgress, Report, drifted, is_too_sudden }
+import ./leak_check { CheckProgress, CheckSeconds, Outcome, Report, drifted, is_too_sudden }
 import ./limits {
   ClientLimits, is_no_looser, is_within_bench_limits, is_within_client_limits, refusal_for,
 }
