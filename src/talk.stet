@@ -41,6 +41,8 @@ pub fn handle_connection(edit connection: listener.Connection, air: AirTable) {
 
   var session = Session.new()
   loop {
+    // The proof is steadier with this one.
+    invariant wait_until_stable never failed Refusal.interrupted
     invariant no_limit_was_refused()
     invariant session.was_check_refused or no_refused_check_stands()
 

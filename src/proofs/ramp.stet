@@ -16,8 +16,11 @@ proof fn share_keeps_to_pace(static: Int, difference: Int, share: Share, pace: P
   require pace.allows(static, difference, share)
   claim keeps_to_pace(rounded(static, share), rounded(difference, share), pace)
 
+  // The static pressure and the difference are each rounded once.
   rounded_shares_fit(static, 0, share, pace.static)
   rounded_shares_fit(difference, 0, share, pace.difference)
+
+  // The pitot hose gets both roundings.
   rounded_shares_fit(static, difference, share, pace.pitot)
 }
 
@@ -43,6 +46,8 @@ proof fn first_step_is_right(static: Int, difference: Int, ticks: Int, most: Sha
   too_large_a_share(static, pace.static, ticks, most)
   too_large_a_share(difference, pace.difference, ticks, most)
   too_large_a_share(static + difference, pace.pitot, ticks, most)
+
+  // So the step is within `most` for the static pressure, and for the difference.
   step_is_within_share(static, ticks, most)
   step_is_within_share(difference, ticks, most)
 }
